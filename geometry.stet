@@ -1,0 +1,188 @@
+// Says where each address lies in the memory chips, and which frames a row or a column passes
+// through.
+//
+// From its highest bit to its lowest, an address is:
+//
+//   row | high bits of the column | bank | low bits of the column | byte within the word
+//
+// So neighboring addresses change bank after each `burst` of columns. A frame then holds parts of
+// several rows, and a row is spread over several frames.
+
+pub module
+
+const word_bits = 3
+const max_address_bits = 62
+
+// The error-correcting code covers this many bytes at a time, so it's the size of one cell.
+pub const word_bytes = 1 << word_bits
+
+// A page's worth of physical memory, numbered from 0.
+pub type Frame = distinct u32
+
+pub data Cell { bank: u16, row: u32, column: u16 }
+
+pub type Line = row(Row) | column(Column)
+pub data Row { bank: u16, row: u32 }
+pub data Column { bank: u16, column: u16 }
+
+Cell is Shown {
+  fn text(self) -> Text { "bank {@bank}, row {@row}, column {@column}" }
+}
+
+Line is Shown {
+  fn text(self) -> Text {
+    match self {
+      :row(line) => "row {line.row} of bank {line.bank}"
+      :column(line) => "column {line.column} of bank {line.bank}"
+    }
+  }
+}
+
+// Each number has to be a power of two.
+pub data Shape {
+  // In a memory with several channels or ranks, count the banks of them all.
+  banks: Int,
+  rows: Int,
+  columns: Int,
+  page_bytes: Int = 4096,
+  // How many columns in a row have consecutive addresses. The default is a 64-byte cache line.
+  burst: Int = 8,
+  // Whether the controller XORs the bank with the row's low bits, as many do to spread their load.
+  hashes_banks: Bool = false,
+}
+
+pub type BadShape = banks | rows | columns | burst | page_bytes | too_large
+
+BadShape is Shown {
+  fn text(self) -> Text {
+    match self {
+      :banks => "banks has to be a power of two, up to 2^16"
+      :rows => "rows has to be a power of two, up to 2^32"
+      :columns => "columns has to be a power of two, up to 2^16"
+      :burst => "burst has to be a power of two, up to the number of columns"
+      :page_bytes => "page_bytes has to be a power of two, from 8 up to the memory's size"
+      :too_large => "the memory has more than 2^32 frames or 2^62 bytes"
+    }
+  }
+}
+
+type Bits = Int where 0 <= it <= max_address_bits
+
+pub type Geometry {
+  bank_bits: Bits,
+  row_bits: Bits,
+  column_bits: Bits,
+  burst_bits: Bits,
+  page_bits: Bits,
+  // The bits of the row that are XORed into the bank.
+  hash_mask: u16,
+}
+  where bank_bits <= 16,
+    row_bits <= 32,
+    burst_bits <= column_bits <= 16,
+    word_bits <= page_bits <= word_bits + bank_bits + row_bits + column_bits <= max_address_bits,
+    word_bits + bank_bits + row_bits + column_bits - page_bits <= 32
+
+pub fn Geometry.new(shape: Shape) -> Geometry fails BadShape {
+  bank_bits = exponent(shape.banks, 0, 16) else fail :banks
+  row_bits = exponent(shape.rows, 0, 32) else fail :rows
+  column_bits = exponent(shape.columns, 0, 16) else fail :columns
+  burst_bits = exponent(shape.burst, 0, column_bits) else fail :burst
+  address_bits = word_bits + bank_bits + row_bits + column_bits
+  if address_bits > max_address_bits { fail :too_large }
+  page_bits = exponent(shape.page_bytes, word_bits, address_bits) else fail :page_bytes
+  if address_bits - page_bits > 32 { fail :too_large }
+
+  hash_mask = if shape.hashes_banks { u16((1 << bank_bits) - 1) } else { 0 }
+  Geometry { bank_bits, row_bits, column_bits, burst_bits, page_bits, hash_mask }
+}
+
+// Returns e if n is 2^e, for an e from low to high.
+fn exponent(n: Int, low: Bits, high: Bits) -> Bits? {
+  if not n.is_power_of_two() { return none }
+  bits = u64(n).trailing_zeros()
+  if low <= bits <= high { bits } else { none }
+}
+
+pub fn Geometry.total_bytes(self) -> Int { 1 << (@row_shift() + @row_bits) }
+pub fn Geometry.page_bytes(self) -> Int { 1 << @page_bits }
+pub fn Geometry.frame_count(self) -> Size { 1 << (@row_shift() + @row_bits - @page_bits) }
+
+// Returns the cell that holds a byte, or none if the address is outside the memory.
+pub fn Geometry.decode(self, address: Int) -> Cell? {
+  if not 0 <= address < @total_bytes() { return none }
+
+  word = address >> word_bits
+  burst = word >> @burst_bits
+  row = address >> @row_shift()
+  bank = low_bits(burst, @bank_bits) ^ (row & Int(@hash_mask))
+  high_column = low_bits(burst >> @bank_bits, @column_bits - @burst_bits)
+  column = (high_column << @burst_bits) | low_bits(word, @burst_bits)
+  Cell { bank: u16(bank), row: u32(row), column: u16(column) }
+}
+
+// Returns the address of a cell's first byte, or none if the memory has no such cell.
+pub fn Geometry.encode(self, cell: Cell) -> Int? {
+  bank = Int(cell.bank)
+  row = Int(cell.row)
+  column = Int(cell.column)
+  if bank >> @bank_bits != 0 or row >> @row_bits != 0 or column >> @column_bits != 0 { return none }
+
+  burst = ((column >> @burst_bits) << @bank_bits) | (bank ^ (row & Int(@hash_mask)))
+  word = (burst << @burst_bits) | low_bits(column, @burst_bits)
+  (row << @row_shift()) | (word << word_bits)
+}
+
+pub fn Geometry.frame_of(self, address: Int) -> Frame {
+  require 0 <= address < @total_bytes()
+
+  Frame(u32(address >> @page_bits))
+}
+
+pub fn Geometry.start_of(self, frame: Frame) -> Int {
+  require Int(frame) < @frame_count()
+
+  Int(frame) << @page_bits
+}
+
+// Returns each frame that holds part of a line, once and in order. There are none if the memory has
+// no such line.
+pub fn Geometry.frames_on(self, line: Line) -> List<Frame> {
+  // Cells whose numbers differ only in bits that land inside a page share a frame, so this visits
+  // one cell of each frame.
+  match line {
+    :row(Row { bank, row }) => {
+      high_shift = word_bits + @burst_bits + @bank_bits
+      inside = min(@page_bits - word_bits, @burst_bits)
+        + (@page_bits - high_shift).clamp(0, @column_bits - @burst_bits)
+      @frames_of(1 << (@column_bits - inside), i => Cell { bank, row, column: u16(i << inside) })
+    }
+    :column(Column { bank, column }) => {
+      inside = max(@page_bits - @row_shift(), 0)
+      @frames_of(1 << (@row_bits - inside), i => Cell { bank, row: u32(i << inside), column })
+    }
+  }
+}
+
+fn Geometry.frames_of(self, count: Size, cell_at: fn(Int) -> Cell) -> List<Frame> {
+  var frames = List<Frame>()
+  for i in 0..count {
+    address = @encode(cell_at(i)) else return []
+    frames.push(@frame_of(address))
+  }
+
+  frames
+}
+
+pub fn Line.has(self, cell: Cell) -> Bool {
+  match self {
+    :row(line) => line.bank == cell.bank and line.row == cell.row
+    :column(line) => line.bank == cell.bank and line.column == cell.column
+  }
+}
+
+pub fn Cell.whole_row(self) -> Line { :row(Row { bank: @bank, row: @row }) }
+pub fn Cell.whole_column(self) -> Line { :column(Column { bank: @bank, column: @column }) }
+
+fn Geometry.row_shift(self) -> Bits { word_bits + @bank_bits + @column_bits }
+fn low_bits(n: Int, count: Bits) -> Int { n & ((1 << count) - 1) }
