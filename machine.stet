@@ -2,40 +2,74 @@
 
 pub module
 
-import ./geometry { Geometry }
+import ./geometry { Frame, Geometry }
 import ./memory { Memory, Page }
-import ./retire { Access, Layer, Source, Task }
+import ./outcome { Outcome }
+import ./retire { Access, BadSetting, Fault, Layer, Source, Task, Thresholds }
 import ./simulated { Dram }
 
 // The layer's calls that need no memory, such as `share` and `unmap`, are made on `layer` itself.
-pub type Machine { pub layer: Layer, pub dram: Dram }
+pub type Machine { pub layer: Layer, pub dram: Dram, outcomes: List<Outcome> = [] }
 
-pub fn Machine.new(geometry: Geometry, budget: Int) -> Machine fails retire.BadSetting {
-  Machine { layer: Layer(geometry, budget), dram: Dram(geometry) }
+pub fn Machine.new(
+  geometry: Geometry,
+  budget: Int,
+  thresholds: Thresholds = Thresholds {},
+) -> Machine fails BadSetting {
+  Machine { layer: Layer(geometry, budget, thresholds), dram: Dram(geometry) }
 }
 
-pub fn Machine.map(edit self, task: Task, page: Page, source: Source = :zeros) fails retire.Fault {
+pub fn Machine.map(edit self, task: Task, page: Page, source: Source = :zeros) fails Fault {
   with Memory = edit @dram { @layer.map(task, page, source) }
 }
 
-pub fn Machine.save(edit self, task: Task, page: Page) fails retire.Fault {
-  with Memory = edit @dram { @layer.save(task, page) }
+pub fn Machine.save(edit self, task: Task, page: Page) fails Fault {
+  with Memory = edit @dram { @layer.save(task, page) } catch e {
+    @deliver_reports()
+    fail e
+  }
+
+  @deliver_reports()
 }
 
 // Returns the word that holds the byte at this offset in the page.
-pub fn Machine.read(edit self, task: Task, page: Page, offset: Int = 0) -> u64? fails retire.Fault {
-  @dram.read(@address(task, page, offset, :read))
+pub fn Machine.read(edit self, task: Task, page: Page, offset: Int = 0) -> u64 fails Fault {
+  // Each try that fails retires a frame, so this ends.
+  loop {
+    address = @address(task, page, offset, :read)
+    word = @dram.read(address)
+    @deliver_reports()
+    if word is some(value) { return value }
+  }
 }
 
-pub fn Machine.write(edit self, task: Task, page: Page, offset: Int, value: u64)
-    fails retire.Fault {
+pub fn Machine.write(edit self, task: Task, page: Page, offset: Int, value: u64) fails Fault {
   address = @address(task, page, offset, :write)
   @dram.write(address, value)
+}
+
+// Reads a whole frame, whoever has it, and acts on the errors that turn up.
+pub fn Machine.scrub(edit self, frame: Frame) {
+  _ = @dram.scrub(frame)
+  @deliver_reports()
+}
+
+// Returns the outcome of each report since the last call, oldest first.
+pub fn Machine.take_outcomes(edit self) -> List<Outcome> { replace(edit @outcomes, []) }
+
+fn Machine.deliver_reports(edit self) {
+  while @dram.next_report() is some(report) {
+    outcome = with Memory = edit @dram { @layer.report(report) } catch e {
+      panic("the layer and the memory have different geometries: {e}")
+    }
+
+    @outcomes.push(outcome)
+  }
 }
 
 fn Machine.address(edit self, task: Task, page: Page, offset: Int, access: Access) -> Int {
   require 0 <= offset < @dram.geometry.page_bytes()
 
-  frame = @layer.touch(task, page, access)
+  frame = with Memory = edit @dram { @layer.touch(task, page, access) }
   @dram.geometry.start_of(frame) + offset
 }

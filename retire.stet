@@ -5,10 +5,17 @@ pub module
 
 import ./frames { Frames }
 import ./geometry { Frame, Geometry }
-import ./memory { Memory, Page }
+import ./history { History }
+import ./memory { Memory, Page, Report }
+import ./outcome { Loss, Move, Outcome }
 import ./owners { Owners }
 
+pub type Window = history.Window
+
+pub type Threshold = history.Threshold
+
 pub type Task = owners.Task
+pub type Thresholds = history.Thresholds
 
 // Where a page's contents can be had from, other than its frame.
 pub type Source = zeros | stored
@@ -26,7 +33,14 @@ BadSetting is Shown {
 }
 
 // Why a task's request was refused.
-pub type Fault = no_such_page | page_in_use | not_owner | out_of_memory | load_failed | save_failed
+pub type Fault =
+  | no_such_page
+  | page_in_use
+  | not_owner
+  | lost
+  | out_of_memory
+  | load_failed
+  | save_failed
 
 Fault is Shown {
   fn text(self) -> Text {
@@ -34,6 +48,7 @@ Fault is Shown {
       :no_such_page => "the page's number isn't below page_count"
       :page_in_use => "the page is already mapped"
       :not_owner => "the task doesn't own the page"
+      :lost => "the page was lost to an uncorrectable error"
       :out_of_memory => "no frame is available"
       :load_failed => "the store couldn't supply the page"
       :save_failed => "the page couldn't be read or stored"
@@ -41,30 +56,52 @@ Fault is Shown {
   }
 }
 
-type Place = unmapped | in_frame(Frame)
+pub data OutsideMemory { address: Int }
 
-// A page has a clean copy until it's touched for writing.
-data Entry { place: Place = :unmapped, clean_copy: Source? = none, owners: Owners = Owners() }
+OutsideMemory is Shown {
+  fn text(self) -> Text { "address {@address} is outside the memory" }
+}
 
-pub type Layer { geometry: Geometry, frames: Frames, pages: List<Entry> }
+// The Source is the page's clean copy. A page that's in a frame has one until it's touched for
+// writing, and one that's waiting has nothing else.
+type Place = unmapped | in_frame(Frame, Source?) | waiting(Source) | lost
+
+data Entry { place: Place = :unmapped, owners: Owners = Owners() }
+
+pub type Layer { geometry: Geometry, history: History, frames: Frames, pages: List<Entry> }
 
 // `budget` is a number of frames. Pages are numbered from 0 to below `page_count`, which by default
 // is the number of frames.
-pub fn Layer.new(geometry: Geometry, budget: Int, page_count: Int? = none) -> Layer
-    fails BadSetting {
+pub fn Layer.new(
+  geometry: Geometry,
+  budget: Int,
+  thresholds: Thresholds = Thresholds {},
+  page_count: Int? = none,
+) -> Layer fails BadSetting {
   frame_count = geometry.frame_count()
   if not 0 <= budget <= frame_count { fail :budget }
   size = page_count else frame_count
   if not 0 <= size <= 1 << 32 { fail :page_count }
 
-  Layer { geometry, frames: Frames(frame_count, budget), pages: List.filled(size, Entry {}) }
+  Layer {
+    geometry,
+    history: History(thresholds),
+    frames: Frames(frame_count, budget),
+    pages: List.filled(size, Entry {}),
+  }
 }
 
 // How many more pages can be given a frame.
 pub fn Layer.available_frames(self) -> Int { @frames.available() }
 
+pub fn Layer.retired_count(self) -> Size { @frames.retired_count }
+
+pub fn Layer.is_retired(self, frame: Frame) -> Bool {
+  Int(frame) < @geometry.frame_count() and @frames.is_retired(frame)
+}
+
 pub fn Layer.frame_of(self, page: Page) -> Frame? {
-  if (try @pages.get(Int(page))).place is :in_frame(frame) { frame } else { none }
+  if (try @pages.get(Int(page))).place is :in_frame(frame, _) { frame } else { none }
 }
 
 pub fn Layer.owns(self, task: Task, page: Page) -> Bool {
@@ -78,14 +115,13 @@ pub fn Layer.map(edit self, task: Task, page: Page, source: Source = :zeros) fai
   if @pages[Int(page)].place is not :unmapped { fail :page_in_use }
 
   _ = @load(page, source)
-  edit entry = @pages[Int(page)]
-  entry.clean_copy = source
-  entry.owners.add(task)
+  @pages[Int(page)].owners.add(task)
 }
 
 // Makes another task an owner of one of this task's pages.
 pub fn Layer.share(edit self, task: Task, page: Page, other: Task) fails Fault {
   if not @owns(task, page) { fail :not_owner }
+  if @pages[Int(page)].place is :lost { fail :lost }
   @pages[Int(page)].owners.add(other)
 }
 
@@ -104,23 +140,62 @@ pub fn Layer.end_task(edit self, task: Task) {
 
 // Returns the frame for one read or write, as a processor's address translation would. Don't keep
 // it, since the page may be moved, and the layer has to know of every write.
-pub fn Layer.touch(edit self, task: Task, page: Page, access: Access) -> Frame fails Fault {
+pub fn Layer.touch(edit self, task: Task, page: Page, access: Access) -> Frame fails Fault
+    uses memory.Memory {
   if not @owns(task, page) { fail :not_owner }
   frame = match @pages[Int(page)].place {
-    :in_frame(frame) => frame
+    :in_frame(frame, _) => frame
+    :waiting(source) => @load(page, source)
+    :lost => fail :lost
     :unmapped => panic("a page that has an owner is mapped")
   }
 
-  if access is :write { @pages[Int(page)].clean_copy = none }
+  if access is :write { @pages[Int(page)].place = :in_frame(frame, none) }
   frame
 }
 
 // Writes a page to the store, so that it has a clean copy until it's next written.
 pub fn Layer.save(edit self, task: Task, page: Page) fails Fault uses memory.Memory {
   frame = @touch(task, page, :read)
-  if @pages[Int(page)].clean_copy == :stored { return }
+  if @pages[Int(page)].place is :in_frame(_, some(:stored)) { return }
   if not Memory.save(page, frame) { fail :save_failed }
-  @pages[Int(page)].clean_copy = :stored
+  @pages[Int(page)].place = :in_frame(frame, :stored)
+}
+
+// Acts on one error report.
+pub fn Layer.report(edit self, report: Report) -> Outcome fails OutsideMemory uses memory.Memory {
+  Report { address, severity, at } = report
+  cell = @geometry.decode(address) else fail OutsideMemory { address }
+  frame = @geometry.frame_of(address)
+  var outcome = Outcome { cell, severity, diagnosis: @history.record(cell, at) }
+  if severity is :uncorrectable and not @frames.is_retired(frame) {
+    @write_off(frame, edit outcome)
+  }
+
+  outcome
+}
+
+// Retires a frame whose contents can't be read, whatever the budget, and reloads or loses its page.
+fn Layer.write_off(edit self, frame: Frame, edit outcome: Outcome) {
+  holder = @frames.holder(frame)
+  @frames.retire(frame)
+  outcome.retired.push(frame)
+
+  page = holder else return
+  edit entry = @pages[Int(page)]
+  :in_frame(_, some(source)) = entry.place else {
+    entry.place = :lost
+    outcome.lost.push(Loss { page, owners: entry.owners.list() })
+    return
+  }
+
+  entry.place = :waiting(source)
+  to = @load(page, source) catch _ {
+    outcome.waiting.push(page)
+    return
+  }
+
+  outcome.reloaded.push(Move { page, from: frame, to })
 }
 
 // Fills a new frame for a page that has none.
@@ -134,7 +209,7 @@ fn Layer.load(edit self, page: Page, source: Source) -> Frame fails Fault {
     }
   }
 
-  @pages[Int(page)].place = :in_frame(frame)
+  @pages[Int(page)].place = :in_frame(frame, source)
   frame
 }
 
@@ -142,6 +217,6 @@ fn Layer.disown(edit self, task: Task, page: Page) {
   edit entry = @pages[Int(page)]
   entry.owners.remove(task)
   if not entry.owners.is_empty() { return }
-  if entry.place is :in_frame(frame) { @frames.release(frame) }
+  if entry.place is :in_frame(frame, _) { @frames.release(frame) }
   entry = Entry {}
 }

@@ -1,5 +1,6 @@
 import ./geometry { Shape }
 import ./machine { Machine }
+import ./memory { Severity }
 
 // There are 32 frames. Row r of either bank is in frames 4r to 4r + 3, and column c is in every
 // fourth frame from c / 4.
@@ -55,4 +56,99 @@ test "a saved page can be mapped again from the store" {
   machine.layer.unmap(1, 0)
   machine.map(2, 0, :stored)
   expect machine.read(2, 0) == 42
+}
+
+// Hands the layer a report directly, so that the memory itself is unharmed.
+fn tell(edit machine: Machine, address: Int, severity: Severity) -> Outcome {
+  with Memory = edit machine.dram { machine.layer.report(Report { address, severity, at: 0s }) }
+}
+
+test "a report from outside the memory is refused" {
+  var machine = small(budget: 4)
+  address = each(-1, 2048, Int.max_value())
+  expect tell(edit machine, address, :uncorrectable) fails OutsideMemory { .. }
+  expect machine.layer.retired_count() == 0
+}
+
+test "a damaged page is reloaded from its clean copy, and nobody notices" {
+  var machine = small(budget: each(0, 4))
+  machine.map(1, 0)
+  is_saved = each(false, true)
+  if is_saved {
+    machine.write(1, 0, 8, 42)
+    machine.save(1, 0)
+  }
+
+  machine.dram.flip(8, :uncorrectable)
+  expect machine.read(1, 0, 8) == if is_saved { 42 } else { 0 }
+  [outcome] = machine.take_outcomes() else panic("one report")
+  expect outcome.reloaded == [Move { page: 0, from: 0, to: 1 }] and outcome.retired == [Frame(0)]
+  expect outcome.harmed().is_empty() and machine.layer.is_retired(0)
+}
+
+test "a damaged page that was written since its save faults for every owner, and only them" {
+  var machine = small(budget: 4)
+  machine.map(3, 0)
+  machine.map(3, 1)
+  machine.layer.share(3, 0, 2)
+  machine.layer.share(3, 1, 9)
+  machine.write(3, 1, 0, 7)
+  machine.save(3, 0)
+  machine.write(2, 0, 0, 42)
+
+  outcome = tell(edit machine, 56, :uncorrectable)
+  expect outcome.lost.map(loss => loss.page) == [Page(0)] and outcome.harmed() == [Task(2), 3]
+  task: Task = each(2, 3)
+  expect machine.read(task, 0) fails :lost
+  expect machine.write(task, 0, 0, 1) fails :lost
+  expect machine.save(task, 0) fails :lost
+  expect machine.layer.share(task, 0, 9) fails :lost
+  expect machine.read(3, 1) == 7 and machine.read(9, 1) == 7
+
+  // The number can be used again once both have let go, but the frame can't.
+  machine.layer.end_task(2)
+  expect machine.read(3, 0) fails :lost
+  machine.layer.unmap(3, 0)
+  machine.map(3, 0)
+  expect machine.read(3, 0) == 0 and machine.layer.frame_of(0) == Frame(2)
+}
+
+test "a clean page waits if there's no frame or no store, and isn't lost" {
+  var machine = small(budget: 0)
+  for n in 0..32 { machine.map(1, Page(u32(n))) }
+  machine.write(1, 0, 0, 42)
+  machine.save(1, 0)
+
+  outcome = tell(edit machine, 0, :uncorrectable)
+  expect outcome.waiting == [Page(0)] and outcome.harmed().is_empty()
+  expect machine.read(1, 0) fails :out_of_memory
+  machine.layer.unmap(1, 31)
+  machine.dram.is_store_down = true
+  expect machine.read(1, 0) fails :load_failed
+  machine.dram.is_store_down = false
+  expect machine.read(1, 0) == 42
+}
+
+test "a save that fails gives no clean copy" {
+  var machine = small(budget: 0)
+  machine.map(1, 0)
+  machine.write(1, 0, 0, 42)
+  if each(true, false) {
+    machine.dram.is_store_down = true
+  } else {
+    machine.dram.flip(8, :uncorrectable)
+  }
+
+  expect machine.save(1, 0) fails :save_failed
+  machine.dram.flip(0, :uncorrectable)
+  expect machine.read(1, 0) fails :lost
+}
+
+test "a free frame is retired by an uncorrectable error, and only once" {
+  var machine = small(budget: 0)
+  expect tell(edit machine, 0, :uncorrectable).retired == [Frame(0)]
+  expect tell(edit machine, 0, :uncorrectable).retired.is_empty()
+  for n in 0..31 { machine.map(1, Page(u32(n))) }
+  expect machine.map(1, 31) fails :out_of_memory
+  expect machine.layer.retired_count() == 1 and machine.layer.frame_of(0) != Frame(0)
 }
