@@ -39,7 +39,6 @@ pub fn Frames.holder(self, frame: Frame) -> Page? {
 }
 
 pub fn Frames.budget_left(self) -> Size { max(@budget - @retired_count, 0) }
-pub fn Frames.has_sound_spare(self) -> Bool { not @sound.is_empty() }
 
 // How many frames can be handed out. One is held back for each that the budget may yet retire, so
 // that a page has somewhere to go even when the memory is full.
@@ -51,6 +50,16 @@ pub fn Frames.allocate(edit self, page: Page) -> Frame? {
   frame = @sound.pop() else @suspect.pop() else panic("a frame is available")
   @entries[Int(frame)].use = :held(page)
   frame
+}
+
+// Returns the frame that `take_sound_spare` would take.
+pub fn Frames.sound_spare(self) -> Frame? { @sound.last() }
+
+// Gives a page a sound frame, even one that's held back. The caller then retires the page's old
+// one.
+pub fn Frames.take_sound_spare(edit self, page: Page) {
+  frame = @sound.pop() else panic("there's a sound spare")
+  @entries[Int(frame)].use = :held(page)
 }
 
 pub fn Frames.release(edit self, frame: Frame) {

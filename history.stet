@@ -17,8 +17,9 @@ pub data Thresholds {
   window: Window = 24h,
 }
 
-// An isolated error may be chance, such as a cosmic ray.
-pub type Diagnosis = isolated | cell | line(Line)
+// An isolated error may be chance, such as a cosmic ray. The layer answers `known_line` itself, for
+// an error in a frame on a line that was condemned earlier.
+pub type Diagnosis = isolated | cell | line(Line) | known_line
 
 // The count stops at the threshold for repeats.
 data Entry { cell: Cell, last_at: Duration, count: u8 }

@@ -18,6 +18,10 @@ pub data Outcome {
   severity: Severity,
   diagnosis: Diagnosis,
   retired: List<Frame> = [],
+  // Pages that were copied, intact, out of endangered frames.
+  moved: List<Move> = [],
+  // Pages that had to stay in endangered frames, for want of budget or of a sound frame.
+  at_risk: List<Page> = [],
   // Pages that were damaged, and were restored in a new frame from their clean copies.
   reloaded: List<Move> = [],
   // Damaged pages whose clean copies couldn't be loaded yet. Each touch tries again.

@@ -94,6 +94,7 @@ pub fn Layer.new(
 // How many more pages can be given a frame.
 pub fn Layer.available_frames(self) -> Int { @frames.available() }
 
+pub fn Layer.budget_left(self) -> Size { @frames.budget_left() }
 pub fn Layer.retired_count(self) -> Size { @frames.retired_count }
 
 pub fn Layer.is_retired(self, frame: Frame) -> Bool {
@@ -167,12 +168,77 @@ pub fn Layer.report(edit self, report: Report) -> Outcome fails OutsideMemory us
   Report { address, severity, at } = report
   cell = @geometry.decode(address) else fail OutsideMemory { address }
   frame = @geometry.frame_of(address)
-  var outcome = Outcome { cell, severity, diagnosis: @history.record(cell, at) }
+
+  // A failing line reports without end, and would push everything else out of the history.
+  diagnosis = if @frames.health(frame) is :bad_line {
+    :known_line
+  } else {
+    @history.record(cell, at)
+  }
+
+  // These are marked before anything is loaded or moved, so that pages go to other frames.
+  endangered = match diagnosis {
+    :isolated | :known_line => List<Frame>()
+    :cell => [frame]
+    :line(line) => @geometry.frames_on(line)
+  }
+
+  for each in endangered {
+    @frames.mark(each, if diagnosis is :cell { :bad_cell } else { :bad_line })
+  }
+
+  var outcome = Outcome { cell, severity, diagnosis }
   if severity is :uncorrectable and not @frames.is_retired(frame) {
     @write_off(frame, edit outcome)
   }
 
+  if not endangered.is_empty() { @evacuate(frame, endangered, edit outcome) }
   outcome
+}
+
+// Retires as many endangered frames as the budget covers, starting where the most is at stake.
+fn Layer.evacuate(edit self, reported: Frame, endangered: [Frame], edit outcome: Outcome) {
+  @vacate(reported, edit outcome)
+  for stake in Stake.all {
+    for frame in endangered {
+      if @frames.budget_left() == 0 { break }
+      if @stake(frame) == stake { @vacate(frame, edit outcome) }
+    }
+  }
+
+  outcome.at_risk = endangered.filter_map(frame => @frames.holder(frame))
+}
+
+// What an uncorrectable error in a frame would destroy, from the most to the least.
+type Stake = only_copy | clean_page | nothing
+
+fn Layer.stake(self, frame: Frame) -> Stake {
+  page = @frames.holder(frame) else return :nothing
+  if @pages[Int(page)].place is :in_frame(_, some(_)) { :clean_page } else { :only_copy }
+}
+
+// Moves a frame's page and retires the frame, if the budget allows and there's a sound frame to go
+// to.
+fn Layer.vacate(edit self, frame: Frame, edit outcome: Outcome) {
+  if @frames.budget_left() == 0 or @frames.is_retired(frame) { return }
+
+  if @frames.holder(frame) is some(page) {
+    to = @frames.sound_spare() else return
+
+    // The move reads the whole page, and may be the first to find that it's already damaged.
+    if not Memory.transfer(frame, to) {
+      @write_off(frame, edit outcome)
+      return
+    }
+
+    :in_frame(_, clean_copy) = @pages[Int(page)].place else panic("a frame's holder is in it")
+    @frames.take_sound_spare(page)
+    @pages[Int(page)].place = :in_frame(to, clean_copy)
+    outcome.moved.push(Move { page, from: frame, to })
+  }
+
+  @frames.retire(frame)
+  outcome.retired.push(frame)
 }
 
 // Retires a frame whose contents can't be read, whatever the budget, and reloads or loses its page.

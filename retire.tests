@@ -1,4 +1,4 @@
-import ./geometry { Shape }
+import ./geometry { Column, Row, Shape }
 import ./machine { Machine }
 import ./memory { Severity }
 
@@ -151,4 +151,98 @@ test "a free frame is retired by an uncorrectable error, and only once" {
   for n in 0..31 { machine.map(1, Page(u32(n))) }
   expect machine.map(1, 31) fails :out_of_memory
   expect machine.layer.retired_count() == 1 and machine.layer.frame_of(0) != Frame(0)
+}
+
+// Task 1 has the first `count` pages. Page n is in frame n, and has been written with 100 + n.
+fn filled(budget: Int, count: Int) -> Machine {
+  var machine = small(budget)
+  for n in 0..count {
+    machine.map(1, Page(u32(n)))
+    machine.write(1, Page(u32(n)), 0, u64(100 + n))
+  }
+
+  machine
+}
+
+// Reports a corrected error at each address, and returns the last outcome.
+fn tell_corrected(edit machine: Machine, addresses: [Int]) -> Outcome {
+  for address in addresses[..addresses.size - 1] {
+    expect tell(edit machine, address, :corrected).retired.is_empty()
+  }
+
+  tell(edit machine, addresses[addresses.size - 1], :corrected)
+}
+
+test "one corrected error changes nothing, and a second in that word moves one page" {
+  var machine = filled(budget: 8, count: 8)
+  outcome = tell_corrected(edit machine, [256, 263])
+  expect outcome.diagnosis == :cell and outcome.moved == [Move { page: 4, from: 4, to: 8 }]
+  for _ in 0..100 {
+    expect tell(edit machine, 256, :corrected).diagnosis == :cell
+  }
+
+  expect machine.layer.retired_count() == 1 and machine.read(1, 4) == 104
+}
+
+test "a failing row's pages move, and not into its free frames" {
+  var machine = filled(budget: 4, count: 6)
+  outcome = tell_corrected(edit machine, [256, 264, 320])
+  expect outcome.diagnosis == :line(:row(Row { bank: 0, row: 1 }))
+  expect outcome.retired == [Frame(5), 4, 6, 7] and outcome.at_risk.is_empty()
+  expect outcome.moved.map(move => move.page) == [Page(5), 4]
+  expect outcome.moved.all(move => move.to >= 8)
+  expect machine.read(1, 4) == 104 and machine.read(1, 5) == 105
+  expect tell(edit machine, 384, :corrected).diagnosis == :known_line
+}
+
+test "a failing column's pages move even though the memory is full" {
+  var machine = filled(budget: 10, count: 22)
+  expect machine.map(1, 22) fails :out_of_memory
+  outcome = tell_corrected(edit machine, [64, 320, 576])
+  expect outcome.diagnosis == :line(:column(Column { bank: 0, column: 4 }))
+  expect outcome.retired.sorted() == [Frame(1), 5, 9, 13, 17, 21, 25, 29]
+  for n in 0..22 { expect machine.read(1, Page(u32(n))) == u64(100 + n) }
+}
+
+test "a short budget goes to the reported frame, and then to pages with no clean copy" {
+  var machine = filled(budget: 2, count: 7)
+  machine.save(1, 4)
+  machine.save(1, 5)
+  outcome = tell_corrected(edit machine, [256, 264, 320])
+  expect outcome.retired == [Frame(5), 6] and outcome.at_risk == [Page(4)]
+
+  // The row's free frame is the last to be used.
+  for n in 7..30 { machine.map(1, Page(u32(n))) }
+  expect machine.layer.frame_of(29) == Frame(7)
+
+  // A moved page still has its clean copy, and a spent budget doesn't stop it from being reloaded.
+  machine.layer.unmap(1, 0)
+  machine.dram.flip(64 * Int(outcome.moved[0].to), :uncorrectable)
+  expect machine.read(1, 5) == 105 and machine.layer.retired_count() == 3
+}
+
+test "damage that's found during a move is never copied" {
+  var machine = filled(budget: 4, count: 8)
+  machine.save(1, 6)
+  machine.dram.flip(6 * 64, :uncorrectable)
+  machine.dram.flip(7 * 64 + 8, :uncorrectable)
+  outcome = tell_corrected(edit machine, [256, 264, 320])
+  expect outcome.moved.size == 2 and outcome.reloaded.map(move => move.page) == [Page(6)]
+  expect outcome.lost == [Loss { page: 7, owners: [1] }]
+  expect machine.read(1, 6) == 106
+  expect machine.read(1, 7) fails :lost
+}
+
+test "uncorrectable errors are evidence too, so the rest of a dying row is saved" {
+  var machine = filled(budget: 4, count: 8)
+  for address in [256, 264] { _ = tell(edit machine, address, :uncorrectable) }
+  outcome = tell(edit machine, 272, :uncorrectable)
+  expect outcome.moved.map(move => move.page) == [Page(5), 6, 7] and outcome.lost.is_empty()
+}
+
+test "a condemned line's reports don't push other evidence out" {
+  var machine = Machine(Geometry(Shape { ..shape, rows: 256 }), 0)
+  _ = tell(edit machine, 0, :corrected)
+  for row in 0..256 { _ = tell(edit machine, row * 256 + 64, :corrected) }
+  expect tell(edit machine, 0, :corrected).diagnosis == :cell
 }
