@@ -37,3 +37,32 @@ pub fn Outcome.harmed(self) -> List<Task> {
   tasks.dedup()
   tasks
 }
+
+// The first line gives the error and its diagnosis. Each of the others says one thing that was
+// done.
+Outcome is Shown {
+  fn text(self) -> Text {
+    finding = match @diagnosis {
+      :isolated => "no pattern yet"
+      :cell => "the cell is bad"
+      :line(line) => "{line} is failing"
+      :known_line => "its frame is on a line that's known to be failing"
+    }
+
+    var out = "{@severity.name} error at {@cell}: {finding}"
+    for move in @moved { out.add("\n  moved {move}") }
+    for move in @reloaded { out.add("\n  reloaded {move}") }
+    for page in @waiting { out.add("\n  page {page} is waiting to be reloaded") }
+    for page in @at_risk { out.add("\n  page {page} is still at risk") }
+    for loss in @lost { out.add("\n  lost page {loss.page}") }
+    if not @retired.is_empty() { out.add("\n  retired frames: {listed(@retired.sorted())}") }
+    if not @lost.is_empty() { out.add("\n  harmed tasks: {listed(@harmed())}") }
+    out
+  }
+}
+
+Move is Shown {
+  fn text(self) -> Text { "page {@page} from frame {@from} to frame {@to}" }
+}
+
+fn listed<T: Shown>(items: [T]) -> Text { items.map(item => "{item}").join(", ") }
