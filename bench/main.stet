@@ -1,0 +1,75 @@
+// Times the layer on a full 8 GiB memory. The memory does nothing, so the times are the layer's
+// own.
+import random
+import ../geometry { Cell, Frame, Geometry, Shape }
+import ../memory { Memory, Page, Report }
+import ../outcome { Outcome }
+import ../retire { Layer, Task }
+
+const budget = 100_000
+const rounds = 5_000_000
+
+type Idle {}
+
+Idle is Memory {
+  fn clear(self, _frame: Frame) {}
+  fn transfer(self, _from: Frame, _to: Frame) -> Bool { true }
+  fn load(self, _page: Page, _to: Frame) -> Bool { true }
+  fn save(self, _page: Page, _from: Frame) -> Bool { true }
+}
+
+fn main() {
+  geometry = Geometry(Shape { banks: 16, rows: 65_536, columns: 1024, hashes_banks: true })
+  var layer = Layer(geometry, budget), rng = random.new(1)
+  pages = layer.available_frames()
+  with Memory = Idle {} {
+    timed("map", pages, n => {
+      layer.map(owner(n), Page(u32(n)))
+      1
+    })
+
+    timed("touch, in order", pages, n => Int(layer.touch(owner(n), Page(u32(n)), :write)))
+    timed("touch, at random", rounds, _ => {
+      n = rng.below(pages)
+      Int(layer.touch(owner(n), Page(u32(n)), :read))
+    })
+
+    // These are over a day apart, so that none of them form a line by chance.
+    timed("report, scattered", rounds / 5, n => {
+      address = rng.below(geometry.total_bytes())
+      layer.report(Report { address, severity: :corrected, at: n * 25h }).retired.size
+    })
+
+    timed("report, one stuck cell", rounds, _ => corrected(edit layer, geometry, 9, 9).retired.size)
+    timed("condemn a column", 1, _ => {
+      for row in [100, 200] { _ = corrected(edit layer, geometry, row, 500) }
+      corrected(edit layer, geometry, 300, 500).moved.size
+    })
+
+    timed("report, condemned column", rounds, n => {
+      corrected(edit layer, geometry, n % 65_536, 500).retired.size
+    })
+
+    timed("end a task", 1, _ => {
+      layer.end_task(0)
+      layer.available_frames()
+    })
+  }
+}
+
+fn owner(page: Int) -> Task { Task(u32(page % 64)) }
+
+fn corrected(edit layer: Layer, geometry: Geometry, row: Int, column: Int) -> Outcome {
+  cell = Cell { bank: 3, row: u32(row), column: u16(column) }
+  address = geometry.encode(cell) else panic("the cell is in the memory")
+  layer.report(Report { address, severity: :corrected, at: 0s })
+}
+
+// The results are added up and printed, so that the work can't be optimized away.
+fn timed<E>(name: Str, count: Int, step: fn(Int) -> Int fails E) fails E {
+  start = Clock.monotonic()
+  var total = 0
+  for n in 0..count { total += step(n) }
+  each = (Clock.monotonic() - start).micros() * 1000 / count
+  Console.print("{name.pad_end(26)}{each.with_commas().pad_start(12)} ns  (total {total})")
+}
