@@ -1,6 +1,7 @@
 // Remembers the cells that erred most recently, and works out whether an error is chance, a bad
 // cell or part of a failing line.
 
+import masks
 import ./geometry { Cell, Line }
 
 pub const table_size = 64
@@ -22,17 +23,20 @@ pub data Thresholds {
 pub type Diagnosis = isolated | cell | line(Line) | known_line
 
 // The count stops at the threshold for repeats.
-data Entry { cell: Cell, last_at: Duration, count: u8 }
+data Entry { bank: u16, last_at: Duration, count: u8 }
 
-// The first `size` entries are in use. Each has a different cell, so a stuck cell can't crowd out
-// the others, and the one that was reported last comes first.
-pub type History { thresholds: Thresholds, entries: [Entry; table_size], size: Size }
-  where size <= table_size
+// The first `size` places are in use. Each has a different cell, so a stuck cell can't crowd out
+// the others, and the one that was reported last comes first. A cell's row and column are kept
+// apart from the rest of its entry, so that vector instructions can search them.
+pub type History {
+  thresholds: Thresholds,
+  rows: [u32; table_size] = [0; table_size],
+  columns: [u16; table_size] = [0; table_size],
+  entries: [Entry; table_size] = [Entry { bank: 0, last_at: 0s, count: 0 }; table_size],
+  size: Size = 0,
+} where size <= table_size
 
-pub fn History.new(thresholds: Thresholds) -> History {
-  unused = Entry { cell: Cell { bank: 0, row: 0, column: 0 }, last_at: 0s, count: 0 }
-  History { thresholds, entries: [unused; table_size], size: 0 }
-}
+pub fn History.new(thresholds: Thresholds) -> History { History { thresholds } }
 
 // Records an error, and says what it shows. If the table is full, the cell that was reported
 // longest ago is forgotten.
@@ -41,15 +45,18 @@ pub fn History.record(edit self, cell: Cell, at: Duration) -> Diagnosis {
 
   var in_row = 1, in_column = 1, count = 1
   var slot = min(@size, table_size - 1), is_new = true
-  for i, entry in @entries[..@size] {
-    same_row = entry.cell.row == cell.row
-    same_column = entry.cell.column == cell.column
-    if not (same_row or same_column) or entry.cell.bank != cell.bank { continue }
+  var matches = @same_row_or_column(cell)
+  while matches != 0 {
+    i = masks.first_set_bit(matches)
+    matches = masks.clear_first_set_bit(matches)
+    entry = @entries[i]
+    if i >= @size or entry.bank != cell.bank { continue }
+    same_row = @rows[i] == cell.row
 
     // This is a distance, so that reports may come out of order, and so that one with a wild time
     // affects no others.
     is_recent = (at - entry.last_at).abs() <= @thresholds.window
-    if same_row and same_column {
+    if same_row and @columns[i] == cell.column {
       slot = i
       is_new = false
       if is_recent { count = min(Int(entry.count) + 1, @thresholds.repeats) }
@@ -59,11 +66,25 @@ pub fn History.record(edit self, cell: Cell, at: Duration) -> Diagnosis {
   }
 
   if is_new and @size < table_size { @size += 1 }
-  @entries.copy_items(0, 1, slot)
-  @entries[0] = Entry { cell, last_at: at, count: u8(count) }
+  put_first(edit @rows, slot, cell.row)
+  put_first(edit @columns, slot, cell.column)
+  put_first(edit @entries, slot, Entry { bank: cell.bank, last_at: at, count: u8(count) })
 
   // A row goes first since it has far fewer frames. The column's next error will still find it.
   if in_row >= @thresholds.cells { return :line(cell.whole_row()) }
   if in_column >= @thresholds.cells { return :line(cell.whole_column()) }
   if count >= @thresholds.repeats { :cell } else { :isolated }
+}
+
+// Returns a bit for each place in the table, whether or not it's in use, and whatever its bank.
+simd fn History.same_row_or_column(self, cell: Cell) -> u64 {
+  masks.bitmask_x64(i => @rows[i] == cell.row) | masks.bitmask_x64(i => @columns[i] == cell.column)
+}
+
+// Drops the item in `slot`, and moves those before it along to make room at the front.
+fn put_first<T: Plain>(edit items: [T], slot: Size, item: T) {
+  require slot < items.size
+
+  items.copy_items(0, 1, slot)
+  items[0] = item
 }
