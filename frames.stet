@@ -16,12 +16,55 @@ pub type Frames {
   // The free frames are in these two. The suspect ones are those that the budget couldn't cover.
   sound: List<Frame>,
   suspect: List<Frame> = [],
-  budget: Size,
+  pub readonly budget: Size,
   pub readonly retired_count: Size = 0,
+}
+  claim @entries.size <= 1 << 32
+  claim @retired_count == @entries.count(entry => entry.use is :retired)
+
+  // The two lists have just the free frames, each where its entry says.
+  claim every i, frame in @sound {
+    Int(frame) < @entries.size and is_listed(@entries[Int(frame)], i, true)
+  }
+  claim every i, frame in @suspect {
+    Int(frame) < @entries.size and is_listed(@entries[Int(frame)], i, false)
+  }
+  claim every n, entry in @entries {
+    if entry.use is :free(i) {
+      if entry.health is :sound {
+        i < @sound.size and Int(@sound[i]) == n
+      } else {
+        i < @suspect.size and Int(@suspect[i]) == n
+      }
+    }
+  }
+
+spec fn is_listed(entry: Entry, position: Int, is_sound: Bool) -> Bool {
+  entry.use is :free(i) and i == position and (entry.health is :sound) == is_sound
+}
+
+pub spec fn Frames.count(self) -> Int { @entries.size }
+
+// Whether every frame but one has the same holder as before, and is retired if and only if it was.
+pub spec fn Frames.differs_only_at(self, before: Frames, changed: Frame?) -> Bool {
+  @count() == before.count() and @budget == before.budget and every frame: Frame {
+    if Int(frame) < @count() and changed != frame {
+      @holder(frame) == before.holder(frame) and @is_retired(frame) == before.is_retired(frame)
+    }
+  }
+}
+
+pub spec fn Frames.is_free(self, frame: Frame) -> Bool {
+  Int(frame) < @count() and @holder(frame) is none and not @is_retired(frame)
 }
 
 pub fn Frames.new(count: Size, budget: Size) -> Frames {
   require budget <= count <= 1 << 32
+
+  claim result.count() == count and result.budget == budget and result.retired_count == 0
+  claim every frame: Frame {
+    if Int(frame) < count { result.is_free(frame) }
+  }
 
   // The list is backward, so that the lowest frames are handed out first.
   Frames {
@@ -46,6 +89,10 @@ pub fn Frames.available(self) -> Int { @sound.size + @suspect.size - @budget_lef
 
 // Gives a page a frame, which is a suspect one only if no other is free.
 pub fn Frames.allocate(edit self, page: Page) -> Frame? {
+  claim (result is none) == ((old self).available() <= 0)
+  claim if result is some(frame) { (old self).is_free(frame) and @holder(frame) == page }
+  claim @differs_only_at(old self, result) and @retired_count == old @retired_count
+
   if @available() <= 0 { return none }
   frame = @sound.pop() else @suspect.pop() else panic("a frame is available")
   @entries[Int(frame)].use = :held(page)
@@ -58,12 +105,21 @@ pub fn Frames.sound_spare(self) -> Frame? { @sound.last() }
 // Gives a page a sound frame, even one that's held back. The caller then retires the page's old
 // one.
 pub fn Frames.take_sound_spare(edit self, page: Page) {
+  claim (old self).sound_spare() is some(frame)
+    and (old self).is_free(frame)
+    and @holder(frame) == page
+  claim @differs_only_at(old self, (old self).sound_spare())
+    and @retired_count == old @retired_count
+
   frame = @sound.pop() else panic("there's a sound spare")
   @entries[Int(frame)].use = :held(page)
 }
 
 pub fn Frames.release(edit self, frame: Frame) {
   require @holder(frame) is not none
+
+  claim @is_free(frame)
+  claim @differs_only_at(old self, frame) and @retired_count == old @retired_count
 
   edit entry = @entries[Int(frame)]
   edit list = if entry.health is :sound { @sound } else { @suspect }
@@ -73,6 +129,8 @@ pub fn Frames.release(edit self, frame: Frame) {
 
 // Records that a frame has a fault, unless it's known to have a worse one.
 pub fn Frames.mark(edit self, frame: Frame, health: Health) {
+  claim @differs_only_at(old self, none) and @retired_count == old @retired_count
+
   Entry { use, health: was } = @entries[Int(frame)]
   if Int(health) <= Int(was) { return }
 
@@ -87,6 +145,9 @@ pub fn Frames.mark(edit self, frame: Frame, health: Health) {
 // Takes a frame out of service for good. This doesn't ask whether the budget covers it.
 pub fn Frames.retire(edit self, frame: Frame) {
   require not @is_retired(frame)
+
+  claim @is_retired(frame)
+  claim @differs_only_at(old self, frame) and @retired_count == old @retired_count + 1
 
   Entry { use, health } = @entries[Int(frame)]
   if use is :free(position) {

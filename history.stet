@@ -33,20 +33,50 @@ pub type History {
   rows: [u32; table_size] = [0; table_size],
   columns: [u16; table_size] = [0; table_size],
   entries: [Entry; table_size] = [Entry { bank: 0, last_at: 0s, count: 0 }; table_size],
-  size: Size = 0,
+  pub readonly size: Size = 0,
 } where size <= table_size
 
-pub fn History.new(thresholds: Thresholds) -> History { History { thresholds } }
+pub spec fn History.cell(self, i: Int) -> Cell {
+  Cell { bank: @entries[i].bank, row: @rows[i], column: @columns[i] }
+}
+
+pub fn History.new(thresholds: Thresholds) -> History {
+  claim result.size == 0
+
+  History { thresholds }
+}
 
 // Records an error, and says what it shows. If the table is full, the cell that was reported
 // longest ago is forgotten.
 pub fn History.record(edit self, cell: Cell, at: Duration) -> Diagnosis {
   claim never allocates
 
+  // A line is only condemned on the evidence of this cell and a different one that was reported.
+  claim if result is :line(line) {
+    line.has(cell)
+      and any i in 0..old @size { (old self).cell(i) != cell and line.has((old self).cell(i)) }
+  }
+
+  claim every i in 0..@size {
+    @cell(i) == cell or any j in 0..old @size { (old self).cell(j) == @cell(i) }
+  }
+
   var in_row = 1, in_column = 1, count = 1
   var slot = min(@size, table_size - 1), is_new = true
   var matches = @same_row_or_column(cell)
   while matches != 0 {
+    invariant every k in 0..64 {
+      if has_bit(matches, k) { @rows[k] == cell.row or @columns[k] == cell.column }
+    }
+
+    invariant in_row == 1
+      or any k in 0..@size { @cell(k) != cell and cell.whole_row().has(@cell(k)) }
+    invariant in_column == 1
+      or any k in 0..@size { @cell(k) != cell and cell.whole_column().has(@cell(k)) }
+    invariant slot <= @size
+      and slot < table_size
+      and (if is_new { slot == min(@size, table_size - 1) } else { slot < @size })
+
     i = masks.first_set_bit(matches)
     matches = masks.clear_first_set_bit(matches)
     entry = @entries[i]
@@ -69,6 +99,9 @@ pub fn History.record(edit self, cell: Cell, at: Duration) -> Diagnosis {
   put_first(edit @rows, slot, cell.row)
   put_first(edit @columns, slot, cell.column)
   put_first(edit @entries, slot, Entry { bank: cell.bank, last_at: at, count: u8(count) })
+  prove every i in 1..@size {
+    @cell(i) == (old self).cell(if i <= slot { i - 1 } else { i })
+  }
 
   // A row goes first since it has far fewer frames. The column's next error will still find it.
   if in_row >= @thresholds.cells { return :line(cell.whole_row()) }
