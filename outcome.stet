@@ -32,6 +32,10 @@ pub data Outcome {
 
 // Returns the owners of the pages that were lost, each once and in order.
 pub fn Outcome.harmed(self) -> List<Task> {
+  claim every task: Task {
+    result.has(task) == any loss in @lost { loss.owners.has(task) }
+  }
+
   var tasks = @lost.flat_map(loss => copy loss.owners)
   tasks.sort()
   tasks.dedup()

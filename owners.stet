@@ -11,6 +11,8 @@ pub fn Owners.has(self, task: Task) -> Bool { @first == task or @others.has(task
 pub fn Owners.is_empty(self) -> Bool { @first is none and @others.is_empty() }
 
 pub fn Owners.list(self) -> List<Task> {
+  claim every task: Task { result.has(task) == @has(task) }
+
   var tasks = copy @others
   if @first is some(task) { tasks.push(task) }
   tasks

@@ -69,6 +69,36 @@ type Place = unmapped | in_frame(Frame, Source?) | waiting(Source) | lost
 data Entry { place: Place = :unmapped, owners: Owners = Owners() }
 
 pub type Layer { geometry: Geometry, history: History, frames: Frames, pages: List<Entry> }
+  claim @frames.count() == @geometry.frame_count() and @pages.size <= 1 << 32
+
+  // A page and its frame point to each other. So no two pages have one frame, and none has a
+  // retired one.
+  claim every n, entry in @pages {
+    if entry.place is :in_frame(frame, _) {
+      Int(frame) < @frames.count() and @frames.holder(frame) == Page(u32(n))
+    }
+  }
+  claim every frame: Frame {
+    if Int(frame) < @frames.count() and @frames.holder(frame) is some(page) {
+      Int(page) < @pages.size and @pages[Int(page)].place is :in_frame(own, _) and own == frame
+    }
+  }
+
+  // Retirement is for good.
+  claim every method {
+    every frame: Frame {
+      if (old self).is_retired(frame) { @is_retired(frame) }
+    }
+  }
+
+  // A lost page stays lost for as long as anyone owns it.
+  claim every pub method {
+    every page: Page {
+      if (old self).is_lost(page) and not @is_lost(page) {
+        every task: Task { not @owns(task, page) }
+      }
+    }
+  }
 
 // `budget` is a number of frames. Pages are numbered from 0 to below `page_count`, which by default
 // is the number of frames.
@@ -111,7 +141,7 @@ pub fn Layer.owns(self, task: Task, page: Page) -> Bool {
 
 // Gives a task a page, which starts as zeros or as the store's copy of that page.
 pub fn Layer.map(edit self, task: Task, page: Page, source: Source = :zeros) fails Fault
-    uses memory.Memory {
+    uses Memory {
   if Int(page) >= @pages.size { fail :no_such_page }
   if @pages[Int(page)].place is not :unmapped { fail :page_in_use }
 
@@ -142,7 +172,20 @@ pub fn Layer.end_task(edit self, task: Task) {
 // Returns the frame for one read or write, as a processor's address translation would. Don't keep
 // it, since the page may be moved, and the layer has to know of every write.
 pub fn Layer.touch(edit self, task: Task, page: Page, access: Access) -> Frame fails Fault
-    uses memory.Memory {
+    uses Memory {
+  claim if succeeds {
+    @owns(task, page) and @frame_of(page) == result and not @is_retired(result)
+  }
+
+  claim if succeeds and access is :write { @clean_copy(page) is none }
+
+  // Every owner of a lost page faults, and no owner of a page that's in a frame does.
+  claim if (old self).owns(task, page) and (old self).is_lost(page) {
+    fails :lost and @is_lost(page)
+  }
+
+  claim if (old self).owns(task, page) and (old self).frame_of(page) is not none { succeeds }
+
   if not @owns(task, page) { fail :not_owner }
   frame = match @pages[Int(page)].place {
     :in_frame(frame, _) => frame
@@ -156,7 +199,7 @@ pub fn Layer.touch(edit self, task: Task, page: Page, access: Access) -> Frame f
 }
 
 // Writes a page to the store, so that it has a clean copy until it's next written.
-pub fn Layer.save(edit self, task: Task, page: Page) fails Fault uses memory.Memory {
+pub fn Layer.save(edit self, task: Task, page: Page) fails Fault uses Memory {
   frame = @touch(task, page, :read)
   if @pages[Int(page)].place is :in_frame(_, some(:stored)) { return }
   if not Memory.save(page, frame) { fail :save_failed }
@@ -164,7 +207,38 @@ pub fn Layer.save(edit self, task: Task, page: Page) fails Fault uses memory.Mem
 }
 
 // Acts on one error report.
-pub fn Layer.report(edit self, report: Report) -> Outcome fails OutsideMemory uses memory.Memory {
+pub fn Layer.report(edit self, report: Report) -> Outcome fails OutsideMemory uses Memory {
+  claim fails == not (0 <= report.address < @geometry.total_bytes())
+  claim @keeps(old self)
+  claim if succeeds {
+    @accounts_for(old self, result, []) and @lists_owners(result.lost)
+  }
+
+  // A line is only condemned if a different cell on it was reported earlier.
+  claim if succeeds and result.diagnosis is :line(line) {
+    any i in 0..old @history.size {
+      @geometry.decode(report.address) != (old @history).cell(i)
+        and line.has((old @history).cell(i))
+    }
+  }
+
+  claim if report.severity is :corrected { @is_within_budget(old self) }
+
+  // Unless a line is condemned, no frame is retired but the one that had the error.
+  claim if succeeds and result.diagnosis is not :line(_) {
+    @retired_only(old self, [@geometry.frame_of(report.address)])
+  }
+
+  // After an uncorrectable error the frame is gone, and its page is lost exactly if it had no clean
+  // copy.
+  claim if succeeds and report.severity is :uncorrectable {
+    @is_retired(@geometry.frame_of(report.address)) and every page: Page {
+      if (old self).frame_of(page) == @geometry.frame_of(report.address) {
+        @is_lost(page) == ((old self).clean_copy(page) is none)
+      }
+    }
+  }
+
   Report { address, severity, at } = report
   cell = @geometry.decode(address) else fail OutsideMemory { address }
   frame = @geometry.frame_of(address)
@@ -183,7 +257,11 @@ pub fn Layer.report(edit self, report: Report) -> Outcome fails OutsideMemory us
     :line(line) => @geometry.frames_on(line)
   }
 
+  spec unmarked = @frames
   for each in endangered {
+    invariant @frames.differs_only_at(unmarked, none)
+      and @frames.retired_count == unmarked.retired_count
+
     @frames.mark(each, if diagnosis is :cell { :bad_cell } else { :bad_line })
   }
 
@@ -198,9 +276,18 @@ pub fn Layer.report(edit self, report: Report) -> Outcome fails OutsideMemory us
 
 // Retires as many endangered frames as the budget covers, starting where the most is at stake.
 fn Layer.evacuate(edit self, reported: Frame, endangered: [Frame], edit outcome: Outcome) {
+  claim @follows(old self, outcome, old outcome)
+  claim @is_within_budget(old self) and @retired_only(old self, endangered + [reported])
+
   @vacate(reported, edit outcome)
   for stake in Stake.all {
+    invariant @follows(old self, outcome, old outcome)
+    invariant @is_within_budget(old self) and @retired_only(old self, endangered + [reported])
+
     for frame in endangered {
+      invariant @follows(old self, outcome, old outcome)
+      invariant @is_within_budget(old self) and @retired_only(old self, endangered + [reported])
+
       if @frames.budget_left() == 0 { break }
       if @stake(frame) == stake { @vacate(frame, edit outcome) }
     }
@@ -220,6 +307,9 @@ fn Layer.stake(self, frame: Frame) -> Stake {
 // Moves a frame's page and retires the frame, if the budget allows and there's a sound frame to go
 // to.
 fn Layer.vacate(edit self, frame: Frame, edit outcome: Outcome) {
+  claim @follows(old self, outcome, old outcome)
+  claim @is_within_budget(old self) and @retired_only(old self, [frame])
+
   if @frames.budget_left() == 0 or @frames.is_retired(frame) { return }
 
   if @frames.holder(frame) is some(page) {
@@ -243,6 +333,15 @@ fn Layer.vacate(edit self, frame: Frame, edit outcome: Outcome) {
 
 // Retires a frame whose contents can't be read, whatever the budget, and reloads or loses its page.
 fn Layer.write_off(edit self, frame: Frame, edit outcome: Outcome) {
+  claim @follows(old self, outcome, old outcome)
+  claim @is_retired(frame) and @retired_only(old self, [frame])
+  claim @retired_count() == old @retired_count() + 1
+  claim every page: Page {
+    if (old self).frame_of(page) == frame {
+      @is_lost(page) == ((old self).clean_copy(page) is none)
+    }
+  }
+
   holder = @frames.holder(frame)
   @frames.retire(frame)
   outcome.retired.push(frame)
@@ -266,6 +365,8 @@ fn Layer.write_off(edit self, frame: Frame, edit outcome: Outcome) {
 
 // Fills a new frame for a page that has none.
 fn Layer.load(edit self, page: Page, source: Source) -> Frame fails Fault {
+  proved require Int(page) < @pages.size and @frame_of(page) is none
+
   frame = @frames.allocate(page) else fail :out_of_memory
   match source {
     :zeros => Memory.clear(frame)
@@ -285,4 +386,83 @@ fn Layer.disown(edit self, task: Task, page: Page) {
   if not entry.owners.is_empty() { return }
   if entry.place is :in_frame(frame, _) { @frames.release(frame) }
   entry = Entry {}
+}
+
+// The claims above are written in terms of these definitions, which are never compiled.
+
+pub spec fn Layer.is_lost(self, page: Page) -> Bool {
+  Int(page) < @pages.size and @pages[Int(page)].place is :lost
+}
+
+pub spec fn Layer.clean_copy(self, page: Page) -> Source? {
+  if Int(page) >= @pages.size { return none }
+  match @pages[Int(page)].place {
+    :in_frame(_, source) => source
+    :waiting(source) => source
+    :unmapped | :lost => none
+  }
+}
+
+// What handling an error leaves alone: no page changes owners, gains or loses a clean copy, or
+// comes back once it's lost.
+spec fn Layer.keeps(self, before: Layer) -> Bool {
+  identical(@geometry, before.geometry)
+    and @frames.budget == before.frames.budget
+    and @pages.size == before.pages.size
+    and (every frame: Frame {
+      if before.is_retired(frame) { @is_retired(frame) }
+    })
+    and every page: Page {
+      if Int(page) < @pages.size {
+        identical(@pages[Int(page)].owners, before.pages[Int(page)].owners)
+          and @clean_copy(page) == before.clean_copy(page)
+          and if before.is_lost(page) { @is_lost(page) }
+      }
+    }
+}
+
+spec fn Layer.is_within_budget(self, before: Layer) -> Bool {
+  @retired_count() <= max(before.retired_count(), @frames.budget)
+}
+
+spec fn Layer.retired_only(self, before: Layer, allowed: [Frame]) -> Bool {
+  every frame: Frame {
+    allowed.has(frame) or @is_retired(frame) == before.is_retired(frame)
+  }
+}
+
+// Whether the outcome names just the pages that are newly lost, and each that's in a new frame.
+spec fn Layer.accounts_for(self, before: Layer, outcome: Outcome, lost_before: [Loss]) -> Bool {
+  every page: Page {
+    names(outcome.lost, page)
+        == (names(lost_before, page) or (@is_lost(page) and not before.is_lost(page)))
+      and if @frame_of(page) is some(frame) and before.frame_of(page) != frame {
+        names_move(outcome, page, frame)
+      }
+  }
+}
+
+spec fn Layer.lists_owners(self, lost: [Loss]) -> Bool {
+  every loss in lost {
+    every task: Task { loss.owners.has(task) == @owns(task, loss.page) }
+  }
+}
+
+spec fn names(lost: [Loss], page: Page) -> Bool {
+  any loss in lost { loss.page == page }
+}
+
+spec fn names_move(outcome: Outcome, page: Page, to: Frame) -> Bool {
+  (any move in outcome.moved { move.page == page and move.to == to })
+    or any move in outcome.reloaded { move.page == page and move.to == to }
+}
+
+// What each step of handling a report guarantees, of the layer and the outcome that it adds to.
+spec fn Layer.follows(self, before: Layer, outcome: Outcome, earlier: Outcome) -> Bool {
+  @keeps(before)
+    and @accounts_for(before, outcome, earlier.lost)
+    and outcome.diagnosis == earlier.diagnosis
+    and outcome.moved.starts_with(earlier.moved)
+    and outcome.reloaded.starts_with(earlier.reloaded)
+    and if before.lists_owners(earlier.lost) { @lists_owners(outcome.lost) }
 }
