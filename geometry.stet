@@ -78,6 +78,7 @@ pub type Geometry {
   hash_mask: u16,
 }
   where bank_bits <= 16,
+    Int(hash_mask) < 1 << bank_bits,
     row_bits <= 32,
     burst_bits <= column_bits <= 16,
     word_bits <= page_bits <= word_bits + bank_bits + row_bits + column_bits <= max_address_bits,
@@ -110,6 +111,9 @@ pub fn Geometry.frame_count(self) -> Size { 1 << (@row_shift() + @row_bits - @pa
 
 // Returns the cell that holds a byte, or none if the address is outside the memory.
 pub fn Geometry.decode(self, address: Int) -> Cell? {
+  claim (result is none) == not (0 <= address < @total_bytes())
+  tested claim if result is some(cell) { @encode(cell) == address.round_down(word_bytes) }
+
   if not 0 <= address < @total_bytes() { return none }
 
   word = address >> word_bits
