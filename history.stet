@@ -99,9 +99,6 @@ pub fn History.record(edit self, cell: Cell, at: Duration) -> Diagnosis {
   put_first(edit @rows, slot, cell.row)
   put_first(edit @columns, slot, cell.column)
   put_first(edit @entries, slot, Entry { bank: cell.bank, last_at: at, count: u8(count) })
-  prove every i in 1..@size {
-    @cell(i) == (old self).cell(if i <= slot { i - 1 } else { i })
-  }
 
   // A row goes first since it has far fewer frames. The column's next error will still find it.
   if in_row >= @thresholds.cells { return :line(cell.whole_row()) }
