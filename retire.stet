@@ -84,6 +84,8 @@ pub type Layer { geometry: Geometry, history: History, frames: Frames, pages: Li
     }
   }
 
+  claim every method { @frames.budget == old @frames.budget }
+
   // Retirement is for good.
   claim every method {
     every frame: Frame {
@@ -108,6 +110,12 @@ pub fn Layer.new(
   thresholds: Thresholds = Thresholds {},
   page_count: Int? = none,
 ) -> Layer fails BadSetting {
+  claim if succeeds {
+    result.frames.budget == budget and result.retired_count() == 0
+  }
+
+  claim if succeeds { result.history.size == 0 }
+
   frame_count = geometry.frame_count()
   if not 0 <= budget <= frame_count { fail :budget }
   size = page_count else frame_count

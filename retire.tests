@@ -221,6 +221,14 @@ test "a short budget goes to the reported frame, and then to pages with no clean
   expect machine.read(1, 5) == 105 and machine.layer.retired_count() == 3
 }
 
+test "a short budget goes to a clean page before a free frame" {
+  var machine = filled(budget: 2, count: 7)
+  machine.layer.unmap(1, 4)
+  for page in [Page(5), 6] { machine.save(1, page) }
+  outcome = tell_corrected(edit machine, [256, 264, 320])
+  expect outcome.retired == [Frame(5), 6] and outcome.at_risk.is_empty()
+}
+
 test "damage that's found during a move is never copied" {
   var machine = filled(budget: 4, count: 8)
   machine.save(1, 6)
