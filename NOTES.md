@@ -18,3 +18,25 @@
 5. Corrected errors never take the number of retired frames past the budget.
 6. The error history stays the same small size, however many reports arrive.
 7. The output names every page that was moved and every task that was harmed, and no others.
+
+## Other rules that a user would notice
+- A cell is one 8-byte word. Errors in different bytes of it are repeats of one cell.
+- Uncorrectable errors count as evidence of a failing line, as corrected ones do, even in a frame
+  that's already retired. Errors in the frames of a condemned line don't.
+- If one error completes both a row and a column, the row is condemned. The column's next error
+  condemns the column.
+- Reports may come out of order. Two count together if their times are within the window, either way.
+- A short budget goes first to the frame that was reported, then to pages with no clean copy, then to
+  clean pages, and then to free frames. A page is only moved to a frame with no known fault.
+- An endangered frame that the budget can't cover stays in service. Its page is listed as `at_risk`,
+  and once it's free, it's handed out only when no sound frame is.
+- If a move finds that a page is unreadable, that page is reloaded or lost, as after an uncorrectable
+  error. So a corrected error's outcome can name harmed tasks.
+- A page that was never written has a clean copy, which is zeros.
+- If a damaged clean page has no frame to go to, or the store fails, it waits. Each touch tries the
+  reload again, and fails with `out_of_memory` or `load_failed` until it works. No other page is
+  evicted for it, and its owners aren't listed as harmed.
+- A lost page can't be shared or saved. Its number can be mapped again once every owner has unmapped it.
+- Callers choose page numbers, and all tasks use one set of them. The store keeps a page's last saved
+  copy after it's unmapped, for whichever task maps that number with `:stored`.
+- A report with an address outside the memory is refused, and changes nothing.
