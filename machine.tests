@@ -6,44 +6,85 @@ import ./geometry { Cell, Shape }
 import ./memory { Report, Severity }
 import ./model { PlainHistory }
 
-const frame_count = 32
-const page_count = 32
 const task_count = 4
-const words = 8
+
+data Setup { shape: Shape, budget: Int, thresholds: Thresholds, page_count: Int? }
+
+fn Setup.total_words(self) -> Int { @shape.banks * @shape.rows * @shape.columns }
+fn Setup.page_words(self) -> Int { @shape.page_bytes / 8 }
+fn Setup.frame_count(self) -> Int { @total_words() / @page_words() }
+fn Setup.page_limit(self) -> Int { @page_count else @frame_count() }
+
+type Kind = usual | varied
+
+// A usual memory has 32 frames and the default settings. A varied one has from 1 to 64 frames, each
+// of which is anything from one word to all of the rows.
+fn any_setup(kind: Kind, edit rng: random.Rng) -> Setup {
+  hashes_banks = rng.chance(0.5)
+  if kind is :usual {
+    burst = 1 << rng.below(5)
+    shape = Shape { banks: 2, rows: 8, columns: 16, page_bytes: 64, burst, hashes_banks }
+    return Setup { shape, budget: rng.below(21), thresholds: Thresholds {}, page_count: none }
+  }
+
+  column_bits = rng.below(5)
+  banks = 1 << rng.below(3)
+  rows = 1 << rng.below(5)
+  columns = 1 << column_bits
+  frame_count = min(64 >> min(rng.below(7), rng.below(7)), banks * rows * columns)
+  page_bytes = banks * rows * columns * 8 / frame_count
+  burst = 1 << rng.below(column_bits + 1)
+  Setup {
+    shape: Shape { banks, rows, columns, page_bytes, burst, hashes_banks },
+    budget: min(rng.below(frame_count + 1), rng.below(frame_count + 1)),
+    thresholds: Thresholds {
+      repeats: 2 + rng.below(3),
+      cells: 2 + rng.below(4),
+      window: [0s, 3h, 24h, 1000h][rng.below(4)],
+    },
+    page_count: rng.below(2 * frame_count + 2),
+  }
+}
 
 data Owed {
   owners: Set<Task>,
-  words: [u64; words] = [0; words],
-  is_clean: Bool = true,
+  words: List<u64>,
+  clean_copy: Source?,
   is_lost: Bool = false,
-  frame: Frame?,
+  frame: Frame? = none,
 }
 
 data Run {
   machine: Machine,
-  budget: Int,
+  setup: Setup,
   pages: Map<Page, Owed> = Map(),
+  store: Map<Page, List<u64>> = Map(),
   retired: Set<Frame> = Set(),
 }
 
-fn start(budget: Int, edit rng: random.Rng) -> Run {
-  shape = Shape {
-    banks: 2,
-    rows: 8,
-    columns: 16,
-    page_bytes: words * 8,
-    burst: 1 << rng.below(5),
-    hashes_banks: rng.chance(0.5),
-  }
+fn start(setup: Setup) -> Run {
+  geometry = Geometry(setup.shape)
+  layer = Layer(geometry, setup.budget, setup.thresholds, setup.page_count)
+  Run { machine: Machine { layer, dram: Dram(geometry) }, setup }
+}
 
-  Run { machine: Machine(Geometry(shape), budget), budget }
+fn Run.available_frames(self) -> Int {
+  held = @pages.count((_, owed) => owed.frame is not none)
+  @setup.frame_count() - held - max(@setup.budget, @retired.size)
+}
+
+// Why a page can't be given a frame now, if it can't.
+fn Run.obstacle(self, page: Page, source: Source?) -> Fault? {
+  if @available_frames() == 0 { return :out_of_memory }
+  is_loadable = source == :zeros or (@store.has(page) and not @machine.dram.is_store_down)
+  if is_loadable { none } else { :load_failed }
 }
 
 // Checks that an outcome follows the rules, and updates the record from it.
 fn Run.follow(edit self, outcome: Outcome) {
   retired_before = @retired.size
   for frame in outcome.retired { expect @retired.add(frame) }
-  if outcome.severity == :corrected { expect @retired.size <= max(retired_before, @budget) }
+  if outcome.severity == :corrected { expect @retired.size <= max(retired_before, @setup.budget) }
   if outcome.diagnosis is not :line(_) { expect outcome.retired.size <= 1 }
 
   for move in outcome.moved + outcome.reloaded {
@@ -53,22 +94,25 @@ fn Run.follow(edit self, outcome: Outcome) {
     owed.frame = move.to
   }
 
-  for move in outcome.reloaded { expect @pages[move.page].is_clean }
+  for move in outcome.reloaded { expect @pages[move.page].clean_copy is not none }
   for page in outcome.waiting {
-    expect @pages[page].is_clean
-    @pages[page].frame = none
+    edit owed = @pages[page]
+    expect owed.clean_copy is not none
+    if owed.frame is some(frame) { expect outcome.retired.has(frame) }
+    owed.frame = none
   }
 
   var harmed = Set<Task>()
   for loss in outcome.lost {
     edit owed = @pages[loss.page]
-    expect not owed.is_clean and not owed.is_lost and Set.of(loss.owners) == owed.owners
+    expect owed.clean_copy is none and not owed.is_lost and Set.of(loss.owners) == owed.owners
     harmed.add_all(owed.owners)
     owed.is_lost = true
     owed.frame = none
   }
 
   expect outcome.harmed() == harmed.keys().sorted()
+  for page in outcome.waiting { expect @obstacle(page, @pages[page].clean_copy) is not none }
 }
 
 // Checks that nothing happened but what the output named.
@@ -84,11 +128,29 @@ fn Run.settle(edit self, touched: Page? = none) {
   }
 
   expect @machine.layer.retired_count() == @retired.size
-  expect @machine.layer.available_frames() == frame_count - held.size - max(@budget, @retired.size)
+  expect @machine.layer.budget_left() == max(@setup.budget - @retired.size, 0)
+  expect @machine.layer.available_frames() == @available_frames()
+}
+
+// Checks every page's owners, and that a page with none has no frame.
+fn Run.check_owners(self) {
+  for n in 0..=@setup.page_limit() {
+    page = Page(u32(n))
+    if not @pages.has(page) { expect @machine.layer.frame_of(page) is none }
+    for k in 0..task_count {
+      task = Task(u32(k))
+      expect @machine.layer.owns(task, page) == (@pages.get(page)?.owners.has(task) else false)
+    }
+  }
+}
+
+fn Run.disown(edit self, task: Task, page: Page) {
+  expect @pages[page].owners.swap_remove(task)
+  if @pages[page].owners.is_empty() { _ = @pages.swap_remove(page) }
 }
 
 fn Run.try_request(edit self, task: Task, page: Page, edit rng: random.Rng) fails Fault {
-  word = rng.below(words)
+  word = rng.below(@setup.page_words())
   match rng.below(16) {
     0..=5 => {
       value = @machine.read(task, page, word * 8)
@@ -98,11 +160,12 @@ fn Run.try_request(edit self, task: Task, page: Page, edit rng: random.Rng) fail
       value = rng.next()
       @machine.write(task, page, word * 8, value)
       @pages[page].words[word] = value
-      @pages[page].is_clean = false
+      @pages[page].clean_copy = none
     }
     11 | 12 => {
       @machine.save(task, page)
-      @pages[page].is_clean = true
+      @pages[page].clean_copy = :stored
+      @store[page] = @pages[page].words
     }
     13 | 14 => {
       other = Task(u32(rng.below(task_count)))
@@ -111,8 +174,7 @@ fn Run.try_request(edit self, task: Task, page: Page, edit rng: random.Rng) fail
     }
     else => {
       @machine.layer.unmap(task, page)
-      expect @pages[page].owners.swap_remove(task)
-      if @pages[page].owners.is_empty() { _ = @pages.swap_remove(page) }
+      @disown(task, page)
       return
     }
   }
@@ -120,18 +182,50 @@ fn Run.try_request(edit self, task: Task, page: Page, edit rng: random.Rng) fail
   expect @pages[page].owners.has(task) and not @pages[page].is_lost
 }
 
-// One task does something to one page. If it's refused, the reason has to be true.
+// The request has to be refused just when the record gives a reason, and with that reason.
+fn Run.map(edit self, task: Task, page: Page, source: Source) {
+  refusal: Fault? = if Int(page) >= @setup.page_limit() {
+    :no_such_page
+  } else if @pages.has(page) {
+    :page_in_use
+  } else {
+    @obstacle(page, source)
+  }
+
+  var fault: Fault? = none
+  @machine.map(task, page, source) catch e { fault = e }
+  expect fault == refusal
+  if fault is none {
+    words = if source is :zeros { List.filled(@setup.page_words(), u64(0)) } else { @store[page] }
+    @pages[page] = Owed { owners: Set.of([task]), words, clean_copy: source }
+  }
+
+  @settle(if fault is none { page } else { none })
+}
+
+fn Run.end_task(edit self, task: Task) {
+  @machine.layer.end_task(task)
+  for page in @pages.keys() {
+    if @pages[page].owners.has(task) { @disown(task, page) }
+  }
+
+  @settle()
+  @check_owners()
+}
+
+// One task ends, or does something to one page. If it's refused, the reason has to be true.
 fn Run.request(edit self, edit rng: random.Rng) {
   task = Task(u32(rng.below(task_count)))
-  page = Page(u32(rng.below(page_count)))
-  if not @pages.has(page) {
-    has_room = @machine.layer.available_frames() > 0
-    @machine.map(task, page) catch e {
-      expect e == :out_of_memory and not has_room
-      return
-    }
+  if rng.chance(0.015) {
+    @end_task(task)
+    return
+  }
 
-    @pages[page] = Owed { owners: Set.of([task]), frame: none }
+  page = Page(u32(rng.below(@setup.page_limit() + 1)))
+  if not @pages.has(page) or rng.chance(0.05) {
+    is_stored = rng.chance(if @store.has(page) { 0.7 } else { 0.1 })
+    @map(task, page, if is_stored { :stored } else { :zeros })
+    if not @pages.has(page) { return }
   }
 
   var fault: Fault? = none
@@ -145,8 +239,8 @@ fn Run.request(edit self, edit rng: random.Rng) {
     :not_owner => true
     :lost => owed.is_lost
     :out_of_memory => owed.frame is none and @machine.layer.available_frames() == 0
-    :load_failed => owed.frame is none and @machine.dram.is_store_down
-    :save_failed => @machine.dram.is_store_down or owed.is_lost or owed.is_clean
+    :load_failed => owed.frame is none and @obstacle(page, owed.clean_copy) == :load_failed
+    :save_failed => @machine.dram.is_store_down or owed.is_lost or owed.clean_copy is not none
     :no_such_page | :page_in_use => false
   }
 }
@@ -156,7 +250,8 @@ fn any_severity(edit rng: random.Rng) -> Severity {
 }
 
 fn Run.decay(edit self, edit rng: random.Rng) {
-  address = rng.below(frame_count * words * 8)
+  @machine.dram.now += rng.below(3) * 1h
+  address = rng.below(@setup.total_words() * 8)
   cell = @machine.dram.geometry.decode(address) else panic("it's in the memory")
   severity = any_severity(edit rng)
   match rng.below(16) {
@@ -171,42 +266,44 @@ fn Run.decay(edit self, edit rng: random.Rng) {
   @settle()
 }
 
-type Budget = Int where 0 <= it <= 20
-
-test "tasks read what was written or fault, however the memory fails" (seed: u32, budget: Budget) {
+test "tasks read what was written or fault, however the memory fails" (seed: u32) {
   var rng = random.new(seed)
-  var run = start(budget, edit rng)
+  var run = start(any_setup(each(Kind.all), edit rng))
   for _ in 0..400 {
     if rng.chance(0.06) { run.decay(edit rng) } else { run.request(edit rng) }
   }
+
+  run.check_owners()
 }
 
 // Finds the frames that a diagnosis endangers by looking at every word of the memory.
-fn endangered_by(geometry: Geometry, outcome: Outcome) -> Set<Frame> {
+fn Run.endangered_by(self, outcome: Outcome) -> Set<Frame> {
   var frames = Set<Frame>()
-  for word in 0..frame_count * words {
-    cell = geometry.decode(word * 8) else panic("it's in the memory")
+  for word in 0..@setup.total_words() {
+    cell = @machine.dram.geometry.decode(word * 8) else panic("it's in the memory")
     is_endangered = match outcome.diagnosis {
       :cell => cell == outcome.cell
       :line(line) => line.has(cell)
       :isolated | :known_line => false
     }
 
-    if is_endangered { frames.add(Frame(u32(word / words))) }
+    if is_endangered { frames.add(Frame(u32(word / @setup.page_words()))) }
   }
 
   frames
 }
 
-test "each report retires just what it should" (seed: u32, budget: Budget) {
+test "each report retires just what it should" (seed: u32) {
   var rng = random.new(seed)
-  var run = start(budget, edit rng), history = PlainHistory { thresholds: Thresholds {} }
+  setup = any_setup(each(Kind.all), edit rng)
+  var run = start(setup), history = PlainHistory { thresholds: setup.thresholds }
   var condemned = Set<Frame>()
   geometry = copy run.machine.dram.geometry
   for _ in 0..30 {
     for _ in 0..8 { run.request(edit rng) }
-    address = rng.below(frame_count * words * 8)
-    frame = Frame(u32(address / (words * 8)))
+    run.machine.dram.is_store_down = rng.chance(0.1)
+    address = rng.below(setup.total_words() * 8)
+    frame = Frame(u32(address / setup.shape.page_bytes))
     report = Report { address, severity: any_severity(edit rng), at: rng.below(40) * 1h }
     outcome = with Memory = edit run.machine.dram { run.machine.layer.report(report) }
     expect outcome.cell == geometry.decode(address)
@@ -218,13 +315,13 @@ test "each report retires just what it should" (seed: u32, budget: Budget) {
 
     expect outcome.diagnosis == diagnosis
 
-    endangered = endangered_by(geometry, outcome)
+    endangered = run.endangered_by(outcome)
     if outcome.diagnosis is :line(_) { condemned.add_all(endangered) }
 
     // A damaged frame always goes, and then the endangered ones do until the budget is spent.
     var gone = copy run.retired
     if report.severity == :uncorrectable { gone.add(frame) }
-    expected = gone.size + min(endangered.difference(gone).size, max(budget - gone.size, 0))
+    expected = gone.size + min(endangered.difference(gone).size, max(setup.budget - gone.size, 0))
     run.follow(outcome)
     run.settle()
     expect run.retired.size == expected and run.retired.has_all(gone)
