@@ -10,6 +10,8 @@
 
 pub module
 
+part proofs/layout
+
 const word_bits = 3
 const max_address_bits = 62
 
@@ -85,6 +87,8 @@ pub type Geometry {
     word_bits + bank_bits + row_bits + column_bits - page_bits <= 32
 
 pub fn Geometry.new(shape: Shape) -> Geometry fails BadShape {
+  claim if succeeds { result.has_shape(shape) }
+
   bank_bits = exponent(shape.banks, 0, 16) else fail :banks
   row_bits = exponent(shape.rows, 0, 32) else fail :rows
   column_bits = exponent(shape.columns, 0, 16) else fail :columns
@@ -93,6 +97,12 @@ pub fn Geometry.new(shape: Shape) -> Geometry fails BadShape {
   if address_bits > max_address_bits { fail :too_large }
   page_bits = exponent(shape.page_bytes, word_bits, address_bits) else fail :page_bytes
   if address_bits - page_bits > 32 { fail :too_large }
+
+  proof {
+    shift_of_sum(bank_bits, row_bits)
+    shift_of_sum(bank_bits + row_bits, column_bits)
+    shift_of_sum(bank_bits + row_bits + column_bits, word_bits)
+  }
 
   hash_mask = if shape.hashes_banks { u16((1 << bank_bits) - 1) } else { 0 }
   Geometry { bank_bits, row_bits, column_bits, burst_bits, page_bits, hash_mask }
@@ -112,7 +122,7 @@ pub fn Geometry.frame_count(self) -> Size { 1 << (@row_shift() + @row_bits - @pa
 // Returns the cell that holds a byte, or none if the address is outside the memory.
 pub fn Geometry.decode(self, address: Int) -> Cell? {
   claim (result is none) == not (0 <= address < @total_bytes())
-  tested claim if result is some(cell) { @encode(cell) == address.round_down(word_bytes) }
+  claim if result is some(cell) { @has(cell) and @position(cell) == address / word_bytes }
 
   if not 0 <= address < @total_bytes() { return none }
 
@@ -122,11 +132,25 @@ pub fn Geometry.decode(self, address: Int) -> Cell? {
   bank = low_bits(burst, @bank_bits) ^ (row & Int(@hash_mask))
   high_column = low_bits(burst >> @bank_bits, @column_bits - @burst_bits)
   column = (high_column << @burst_bits) | low_bits(word, @burst_bits)
+  proof {
+    split(word, @burst_bits)
+    split(burst, @bank_bits)
+    split(burst >> @bank_bits, @column_bits - @burst_bits)
+    shift_twice(address, word_bits, @burst_bits)
+    shift_twice(address, word_bits + @burst_bits, @bank_bits)
+    shift_twice(address, word_bits + @burst_bits + @bank_bits, @column_bits - @burst_bits)
+    join(high_column, low_bits(word, @burst_bits), @column_bits - @burst_bits, @burst_bits)
+    hash(low_bits(burst, @bank_bits), row, Int(@hash_mask), @bank_bits)
+  }
+
   Cell { bank: u16(bank), row: u32(row), column: u16(column) }
 }
 
 // Returns the address of a cell's first byte, or none if the memory has no such cell.
 pub fn Geometry.encode(self, cell: Cell) -> Int? {
+  claim (result is not none) == @has(cell)
+  claim if result is some(address) { address == @position(cell) * word_bytes }
+
   bank = Int(cell.bank)
   row = Int(cell.row)
   column = Int(cell.column)
@@ -134,7 +158,30 @@ pub fn Geometry.encode(self, cell: Cell) -> Int? {
 
   burst = ((column >> @burst_bits) << @bank_bits) | (bank ^ (row & Int(@hash_mask)))
   word = (burst << @burst_bits) | low_bits(column, @burst_bits)
+  proof {
+    split(column, @burst_bits)
+    hash(bank, row, Int(@hash_mask), @bank_bits)
+    join(
+      column >> @burst_bits,
+      bank ^ (row & Int(@hash_mask)),
+      @column_bits - @burst_bits,
+      @bank_bits,
+    )
+    join(burst, low_bits(column, @burst_bits), @column_bits - @burst_bits + @bank_bits, @burst_bits)
+    join(row, word << word_bits, @row_bits, @row_shift())
+  }
+
   (row << @row_shift()) | (word << word_bits)
+}
+
+// With `decode`'s own claims, this says that cells and words match one to one.
+pub proof fn Geometry.decode_undoes_encode(self, cell: Cell) {
+  claim if @encode(cell) is some(address) { @decode(address) == cell }
+
+  if @has(cell) { @fields(cell) }
+  if @encode(cell) is some(address) {
+    if @decode(address) is some(other) { @positions_differ(cell, other) }
+  }
 }
 
 pub fn Geometry.frame_of(self, address: Int) -> Frame {
@@ -190,3 +237,33 @@ pub fn Cell.whole_column(self) -> Line { :column(Column { bank: @bank, column: @
 
 fn Geometry.row_shift(self) -> Bits { word_bits + @bank_bits + @column_bits }
 fn low_bits(n: Int, count: Bits) -> Int { n & ((1 << count) - 1) }
+
+// The claims above are written in terms of these definitions, which are never compiled.
+
+pub spec fn Geometry.banks(self) -> Int { 1 << @bank_bits }
+pub spec fn Geometry.rows(self) -> Int { 1 << @row_bits }
+pub spec fn Geometry.columns(self) -> Int { 1 << @column_bits }
+pub spec fn Geometry.burst(self) -> Int { 1 << @burst_bits }
+
+pub spec fn Geometry.has_shape(self, shape: Shape) -> Bool {
+  @banks() == shape.banks
+    and @rows() == shape.rows
+    and @columns() == shape.columns
+    and @burst() == shape.burst
+    and @page_bytes() == shape.page_bytes
+    and @total_bytes() == shape.banks * shape.rows * shape.columns * word_bytes
+    and Int(@hash_mask) == if shape.hashes_banks { shape.banks - 1 } else { 0 }
+}
+
+pub spec fn Geometry.has(self, cell: Cell) -> Bool {
+  Int(cell.bank) < @banks() and Int(cell.row) < @rows() and Int(cell.column) < @columns()
+}
+
+// How many words come before a cell. Each row in turn is laid out a burst at a time, and the banks
+// take turns at each burst.
+pub spec fn Geometry.position(self, cell: Cell) -> Int {
+  turn = Int(cell.bank) ^ (Int(cell.row) & Int(@hash_mask))
+  Int(cell.row) * @columns() * @banks()
+    + (Int(cell.column) / @burst() * @banks() + turn) * @burst()
+    + Int(cell.column) % @burst()
+}
