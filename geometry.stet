@@ -187,6 +187,16 @@ pub proof fn Geometry.decode_undoes_encode(self, cell: Cell) {
 pub fn Geometry.frame_of(self, address: Int) -> Frame {
   require 0 <= address < @total_bytes()
 
+  claim Int(result) < @frame_count()
+  claim @start_of(result) <= address < @start_of(result) + @page_bytes()
+  claim @decode(address) is some(cell) and @holds(result, cell)
+
+  proof {
+    split(address, @page_bits)
+    shift_twice(address, word_bits, @page_bits - word_bits)
+    if @decode(address) is some(cell) { @frame_is_shift(cell) }
+  }
+
   Frame(u32(address >> @page_bits))
 }
 
@@ -199,30 +209,66 @@ pub fn Geometry.start_of(self, frame: Frame) -> Int {
 // Returns each frame that holds part of a line, once and in order. There are none if the memory has
 // no such line.
 pub fn Geometry.frames_on(self, line: Line) -> List<Frame> {
-  // Cells whose numbers differ only in bits that land inside a page share a frame, so this visits
-  // one cell of each frame.
-  match line {
-    :row(Row { bank, row }) => {
-      high_shift = word_bits + @burst_bits + @bank_bits
-      inside = min(@page_bits - word_bits, @burst_bits)
-        + (@page_bits - high_shift).clamp(0, @column_bits - @burst_bits)
-      @frames_of(1 << (@column_bits - inside), i => Cell { bank, row, column: u16(i << inside) })
-    }
-    :column(Column { bank, column }) => {
-      inside = max(@page_bits - @row_shift(), 0)
-      @frames_of(1 << (@row_bits - inside), i => Cell { bank, row: u32(i << inside), column })
+  claim every frame in result { Int(frame) < @frame_count() and @crosses(line, frame) }
+  claim every cell: Cell {
+    if @has(cell) and line.has(cell) {
+      any frame in result { @holds(frame, cell) }
     }
   }
-}
 
-fn Geometry.frames_of(self, count: Size, cell_at: fn(Int) -> Cell) -> List<Frame> {
+  // Cells whose numbers differ only in bits that land inside a page share a frame, so this visits
+  // one cell of each frame.
+  inside = @bits_inside_page(line)
   var frames = List<Frame>()
-  for i in 0..count {
-    address = @encode(cell_at(i)) else return []
+  for i in 0..1 << (@length_bits(line) - inside) {
+    invariant frames.size == i and every k in 0..i {
+      Int(frames[k]) < @frame_count() and @holds(frames[k], line.cell(k << inside))
+    }
+
+    address = @encode(line.cell(i << inside)) else return []
     frames.push(@frame_of(address))
   }
 
+  prove every cell: Cell {
+    if @has(cell) and line.has(cell) {
+      any frame in frames { @holds(frame, cell) }
+    }
+  } by {
+    if line is :row(_) {
+      @columns_share_a_frame(cell, inside)
+      prove @holds(frames[Int(cell.column) >> inside], cell)
+    } else {
+      @rows_share_a_frame(cell, inside)
+      prove @holds(frames[Int(cell.row) >> inside], cell)
+    }
+  }
+
   frames
+}
+
+// How many bits it takes to number the cells along a line.
+fn Geometry.length_bits(self, line: Line) -> Bits {
+  if line is :row(_) { @column_bits } else { @row_bits }
+}
+
+// How many of those bits, from the lowest, land inside a page.
+fn Geometry.bits_inside_page(self, line: Line) -> Bits {
+  match line {
+    :row(_) => {
+      high_shift = word_bits + @burst_bits + @bank_bits
+      min(@page_bits - word_bits, @burst_bits)
+        + (@page_bits - high_shift).clamp(0, @column_bits - @burst_bits)
+    }
+    :column(_) => max(@page_bits - @row_shift(), 0)
+  }
+}
+
+// Returns the cell that's this far along a line.
+fn Line.cell(self, n: Int) -> Cell {
+  match self {
+    :row(Row { bank, row }) => Cell { bank, row, column: u16(n) }
+    :column(Column { bank, column }) => Cell { bank, row: u32(n), column }
+  }
 }
 
 pub fn Line.has(self, cell: Cell) -> Bool {
@@ -266,4 +312,17 @@ pub spec fn Geometry.position(self, cell: Cell) -> Int {
   Int(cell.row) * @columns() * @banks()
     + (Int(cell.column) / @burst() * @banks() + turn) * @burst()
     + Int(cell.column) % @burst()
+}
+
+pub spec fn Geometry.frame_number(self, cell: Cell) -> Int {
+  @position(cell) * word_bytes / @page_bytes()
+}
+
+pub spec fn Geometry.holds(self, frame: Frame, cell: Cell) -> Bool {
+  @has(cell) and @frame_number(cell) == Int(frame)
+}
+
+// Whether a frame holds part of a line.
+pub spec fn Geometry.crosses(self, line: Line, frame: Frame) -> Bool {
+  any cell: Cell { line.has(cell) and @holds(frame, cell) }
 }

@@ -41,6 +41,8 @@ proof fn Geometry.positions_differ(self, a: Cell, b: Cell) {
 
   @fields(a)
   @fields(b)
+  split(Int(a.column), @burst_bits)
+  split(Int(b.column), @burst_bits)
 }
 
 // Each of a cell's numbers can be read back from its position.
@@ -52,9 +54,14 @@ proof fn Geometry.fields(self, cell: Cell) {
   claim 0 <= position < 1 << (@bank_bits + @column_bits + @row_bits)
   claim position * word_bytes < @total_bytes()
   claim Int(cell.row) == position >> (@bank_bits + @column_bits)
-  claim Int(cell.column)
-    == low_bits((position >> @burst_bits) >> @bank_bits, @column_bits - @burst_bits) * @burst()
-      + low_bits(position, @burst_bits)
+  claim Int(cell.column) >> @burst_bits
+    == low_bits((position >> @burst_bits) >> @bank_bits, @column_bits - @burst_bits)
+  claim low_bits(Int(cell.column), @burst_bits) == low_bits(position, @burst_bits)
+  claim ((position >> @burst_bits) >> @bank_bits) >> (@column_bits - @burst_bits) == Int(cell.row)
+  claim position >> @burst_bits
+    == (((Int(cell.row) << (@column_bits - @burst_bits)) | (Int(cell.column) >> @burst_bits))
+        << @bank_bits)
+      | (Int(cell.bank) ^ (Int(cell.row) & Int(@hash_mask)))
   claim Int(cell.bank)
     == low_bits(position >> @burst_bits, @bank_bits) ^ (Int(cell.row) & Int(@hash_mask))
 
@@ -73,4 +80,94 @@ proof fn Geometry.fields(self, cell: Cell) {
   prove position == (b << @burst_bits) | low_bits(column, @burst_bits)
   shift_twice(position, @burst_bits, @bank_bits)
   shift_twice(position, @burst_bits + @bank_bits, high_bits)
+}
+
+proof fn Geometry.columns_share_a_frame(self, cell: Cell, inside: Bits) {
+  require @has(cell)
+  require inside
+    == min(@page_bits - word_bits, @burst_bits)
+      + (@page_bits - word_bits - @burst_bits - @bank_bits).clamp(0, @column_bits - @burst_bits)
+
+  spec i = Int(cell.column) >> inside
+
+  claim 0 <= i < 1 << (@column_bits - inside) and 0 <= i << inside <= Int(cell.column)
+  claim @frame_number(Cell { ..cell, column: u16(i << inside) }) == @frame_number(cell)
+
+  first = Cell { ..cell, column: u16(i << inside) }
+  @fields(cell)
+  @fields(first)
+  p = @page_bits - word_bits
+  @frame_is_shift(cell)
+  @frame_is_shift(first)
+  column = Int(cell.column)
+  if p <= @burst_bits {
+    same_high_bits(column, i << inside, inside, @burst_bits)
+    prove @position(cell) >> @burst_bits == @position(first) >> @burst_bits
+    prove low_bits(@position(cell), @burst_bits) >> p
+      == low_bits(@position(first), @burst_bits) >> p
+    same_in_two_parts(@position(cell), @position(first), p, @burst_bits)
+  } else if p <= @burst_bits + @bank_bits {
+    prove inside == @burst_bits
+    prove Int(first.column) >> @burst_bits == column >> @burst_bits
+    prove @position(cell) >> @burst_bits == @position(first) >> @burst_bits
+    same_high_bits(@position(cell), @position(first), @burst_bits, p)
+  } else if p >= @bank_bits + @column_bits {
+    same_high_bits(@position(cell), @position(first), @bank_bits + @column_bits, p)
+  } else {
+    a = (@position(cell) >> @burst_bits) >> @bank_bits
+    b = (@position(first) >> @burst_bits) >> @bank_bits
+    q = p - @burst_bits - @bank_bits
+    shift_twice(column, @burst_bits, q)
+    shift_twice(i << inside, @burst_bits, q)
+    same_in_two_parts(a, b, q, @column_bits - @burst_bits)
+    shift_twice(@position(cell), @burst_bits, @bank_bits)
+    shift_twice(@position(first), @burst_bits, @bank_bits)
+    shift_twice(@position(cell), @burst_bits + @bank_bits, q)
+    shift_twice(@position(first), @burst_bits + @bank_bits, q)
+  }
+}
+
+proof fn Geometry.rows_share_a_frame(self, cell: Cell, inside: Bits) {
+  require @has(cell), inside == max(@page_bits - @row_shift(), 0)
+
+  spec i = Int(cell.row) >> inside
+
+  claim 0 <= i < 1 << (@row_bits - inside) and 0 <= i << inside <= Int(cell.row)
+  claim @frame_number(Cell { ..cell, row: u32(i << inside) }) == @frame_number(cell)
+
+  first = Cell { ..cell, row: u32(i << inside) }
+  if inside > 0 {
+    @fields(cell)
+    @fields(first)
+    @frame_is_shift(cell)
+    @frame_is_shift(first)
+    shift_twice(@position(cell), @bank_bits + @column_bits, inside)
+    shift_twice(@position(first), @bank_bits + @column_bits, inside)
+  }
+}
+
+proof fn Geometry.frame_is_shift(self, cell: Cell) {
+  require @has(cell)
+
+  claim @frame_number(cell) == @position(cell) >> (@page_bits - word_bits)
+
+  @fields(cell)
+  split(@position(cell) * word_bytes, @page_bits)
+  shift_twice(@position(cell) * word_bytes, word_bits, @page_bits - word_bits)
+}
+
+proof fn same_high_bits(a: Int, b: Int, low: Bits, high: Bits) {
+  require 0 <= a < 1 << 62, 0 <= b < 1 << 62, low <= high, a >> low == b >> low
+
+  claim a >> high == b >> high
+
+  shift_twice(a, low, high - low)
+  shift_twice(b, low, high - low)
+}
+
+proof fn same_in_two_parts(a: Int, b: Int, low: Bits, high: Bits) {
+  require 0 <= a < 1 << 62, 0 <= b < 1 << 62, low <= high
+  require a >> high == b >> high, low_bits(a, high) >> low == low_bits(b, high) >> low
+
+  claim a >> low == b >> low
 }
