@@ -84,7 +84,21 @@ pub type Layer { geometry: Geometry, history: History, frames: Frames, pages: Li
     }
   }
 
+  // So a page that's mapped again doesn't come with earlier owners.
+  claim every entry in @pages {
+    if entry.place is :unmapped { entry.owners.is_empty() }
+  }
+
   claim every method { @frames.budget == old @frames.budget }
+
+  // Only a report retires a frame or counts as evidence.
+  claim every pub method except [report] {
+    identical(@geometry, old @geometry)
+      and identical(@history, old @history)
+      and @pages.size == old @pages.size
+      and @retired_count() == old @retired_count()
+      and @retired_only(old self, [])
+  }
 
   // Retirement is for good.
   claim every method {
@@ -114,7 +128,14 @@ pub fn Layer.new(
     result.frames.budget == budget and result.retired_count() == 0
   }
 
-  claim if succeeds { result.history.size == 0 }
+  claim if succeeds {
+    result.history.size == 0 and identical(result.geometry, geometry)
+  }
+
+  claim if succeeds {
+    result.pages.size == (page_count else geometry.frame_count())
+      and every page: Page { not result.is_mapped(page) }
+  }
 
   frame_count = geometry.frame_count()
   if not 0 <= budget <= frame_count { fail :budget }
@@ -150,6 +171,26 @@ pub fn Layer.owns(self, task: Task, page: Page) -> Bool {
 // Gives a task a page, which starts as zeros or as the store's copy of that page.
 pub fn Layer.map(edit self, task: Task, page: Page, source: Source = :zeros) fails Fault
     uses Memory {
+  claim if Int(page) >= old @pages.size {
+    fails :no_such_page
+  } else if (old self).is_mapped(page) {
+    fails :page_in_use
+  } else if (old self).available_frames() <= 0 {
+    fails :out_of_memory
+  } else if source is :stored and Memory.load(page) returned false {
+    fails :load_failed
+  } else {
+    succeeds
+  }
+
+  claim if succeeds {
+    @frame_of(page) is not none
+      and @clean_copy(page) == source
+      and every each: Task { @owns(each, page) == (each == task) }
+  }
+
+  claim @changes_only(old self, if succeeds { page } else { none })
+
   if Int(page) >= @pages.size { fail :no_such_page }
   if @pages[Int(page)].place is not :unmapped { fail :page_in_use }
 
@@ -159,6 +200,18 @@ pub fn Layer.map(edit self, task: Task, page: Page, source: Source = :zeros) fai
 
 // Makes another task an owner of one of this task's pages.
 pub fn Layer.share(edit self, task: Task, page: Page, other: Task) fails Fault {
+  claim if not (old self).owns(task, page) {
+    fails :not_owner
+  } else if (old self).is_lost(page) {
+    fails :lost
+  } else {
+    succeeds and @place(page) == (old self).place(page) and every each: Task {
+      @owns(each, page) == (each == other or (old self).owns(each, page))
+    }
+  }
+
+  claim @changes_only(old self, if succeeds { page } else { none })
+
   if not @owns(task, page) { fail :not_owner }
   if @pages[Int(page)].place is :lost { fail :lost }
   @pages[Int(page)].owners.add(other)
@@ -166,13 +219,42 @@ pub fn Layer.share(edit self, task: Task, page: Page, other: Task) fails Fault {
 
 // Gives up a task's share of a page. When the last owner does, its frame and its number are free.
 pub fn Layer.unmap(edit self, task: Task, page: Page) fails Fault {
+  claim if (old self).owns(task, page) {
+    succeeds and @is_given_up(old self, task, page)
+  } else {
+    fails :not_owner
+  }
+
+  claim @changes_only(old self, if succeeds { page } else { none })
+
   if not @owns(task, page) { fail :not_owner }
   @disown(task, page)
 }
 
 // Unmaps all of a task's pages. It looks through the whole page table.
 pub fn Layer.end_task(edit self, task: Task) {
+  claim every page: Page {
+    if (old self).owns(task, page) {
+      @is_given_up(old self, task, page)
+    } else {
+      @is_unchanged(old self, page)
+    }
+  }
+
   for n in 0..@pages.size {
+    invariant identical(@geometry, old @geometry)
+      and identical(@history, old @history)
+      and @pages.size == old @pages.size
+      and @retired_count() == old @retired_count()
+      and @retired_only(old self, [])
+    invariant every page: Page {
+      if Int(page) < n and (old self).owns(task, page) {
+        @is_given_up(old self, task, page)
+      } else {
+        @is_unchanged(old self, page)
+      }
+    }
+
     if @pages[n].owners.has(task) { @disown(task, Page(u32(n))) }
   }
 }
@@ -185,14 +267,20 @@ pub fn Layer.touch(edit self, task: Task, page: Page, access: Access) -> Frame f
     @owns(task, page) and @frame_of(page) == result and not @is_retired(result)
   }
 
-  claim if succeeds and access is :write { @clean_copy(page) is none }
+  claim @clean_copy(page)
+    == if succeeds and access is :write { none } else { (old self).clean_copy(page) }
+  claim @changes_only(old self, if succeeds { page } else { none })
+    and @has_same_owners(old self, page)
+  claim (fails :not_owner) == not (old self).owns(task, page)
 
   // Every owner of a lost page faults, and no owner of a page that's in a frame does.
   claim if (old self).owns(task, page) and (old self).is_lost(page) {
     fails :lost and @is_lost(page)
   }
 
-  claim if (old self).owns(task, page) and (old self).frame_of(page) is not none { succeeds }
+  claim if (old self).owns(task, page) and (old self).frame_of(page) is some(frame) {
+    succeeds and result == frame
+  }
 
   if not @owns(task, page) { fail :not_owner }
   frame = match @pages[Int(page)].place {
@@ -208,6 +296,25 @@ pub fn Layer.touch(edit self, task: Task, page: Page, access: Access) -> Frame f
 
 // Writes a page to the store, so that it has a clean copy until it's next written.
 pub fn Layer.save(edit self, task: Task, page: Page) fails Fault uses Memory {
+  // The page only gains a clean copy if the store took it, from the page's own frame.
+  claim if succeeds {
+    @owns(task, page)
+      and @clean_copy(page) == :stored
+      and ((old self).clean_copy(page) == :stored
+        or (@frame_of(page) is some(own) and Memory.save(page, own) returned true))
+  } else {
+    @clean_copy(page) == (old self).clean_copy(page)
+  }
+
+  claim if (old self).owns(task, page) and (old self).frame_of(page) is some(own) {
+    @frame_of(page) == own and (succeeds or Memory.save(page, own) returned false)
+  }
+
+  claim before Memory.save(saved, _) { saved == page and (old self).owns(task, page) }
+  claim @changes_only(old self, if (old self).owns(task, page) { page } else { none })
+    and @has_same_owners(old self, page)
+  claim @is_lost(page) == (old self).is_lost(page)
+
   frame = @touch(task, page, :read)
   if @pages[Int(page)].place is :in_frame(_, some(:stored)) { return }
   if not Memory.save(page, frame) { fail :save_failed }
@@ -386,6 +493,8 @@ fn Layer.load(edit self, page: Page, source: Source) -> Frame fails Fault {
 }
 
 fn Layer.disown(edit self, task: Task, page: Page) {
+  claim @is_given_up(old self, task, page) and @changes_only(old self, page)
+
   edit entry = @pages[Int(page)]
   entry.owners.remove(task)
   if not entry.owners.is_empty() { return }
@@ -395,17 +504,46 @@ fn Layer.disown(edit self, task: Task, page: Page) {
 
 // The claims above are written in terms of these definitions, which are never compiled.
 
-pub spec fn Layer.is_lost(self, page: Page) -> Bool {
-  Int(page) < @pages.size and @pages[Int(page)].place is :lost
+spec fn Layer.place(self, page: Page) -> Place {
+  if Int(page) < @pages.size { @pages[Int(page)].place } else { :unmapped }
 }
 
+pub spec fn Layer.is_mapped(self, page: Page) -> Bool { @place(page) is not :unmapped }
+pub spec fn Layer.is_lost(self, page: Page) -> Bool { @place(page) is :lost }
+
 pub spec fn Layer.clean_copy(self, page: Page) -> Source? {
-  if Int(page) >= @pages.size { return none }
-  match @pages[Int(page)].place {
+  match @place(page) {
     :in_frame(_, source) => source
     :waiting(source) => source
     :unmapped | :lost => none
   }
+}
+
+// The page has the same frame, clean copy and owners.
+spec fn Layer.is_unchanged(self, before: Layer, page: Page) -> Bool {
+  @pages.size == before.pages.size
+    and if Int(page) < @pages.size { identical(@pages[Int(page)], before.pages[Int(page)]) }
+}
+
+spec fn Layer.changes_only(self, before: Layer, changed: Page?) -> Bool {
+  every page: Page { changed == page or @is_unchanged(before, page) }
+}
+
+spec fn Layer.has_same_owners(self, before: Layer, page: Page) -> Bool {
+  every task: Task { @owns(task, page) == before.owns(task, page) }
+}
+
+// The task no longer owns the page. Any other owners keep it as it was, and otherwise it's
+// unmapped.
+spec fn Layer.is_given_up(self, before: Layer, task: Task, page: Page) -> Bool {
+  (every each: Task {
+    @owns(each, page) == (each != task and before.owns(each, page))
+  })
+    and if any other: Task { @owns(other, page) } {
+      @place(page) == before.place(page)
+    } else {
+      not @is_mapped(page)
+    }
 }
 
 // What handling an error leaves alone: no page changes owners, gains or loses a clean copy, or
