@@ -22,6 +22,8 @@ pub type Frames {
   claim @entries.size <= 1 << 32
   claim @retired_count == @entries.count(entry => entry.use is :retired)
 
+  claim @sound.size + @suspect.size == @entries.count(entry => entry.use is :free(_))
+
   // The two lists have just the free frames, each where its entry says.
   claim every i, frame in @sound {
     Int(frame) < @entries.size and is_listed(@entries[Int(frame)], i, true)
@@ -44,6 +46,7 @@ spec fn is_listed(entry: Entry, position: Int, is_sound: Bool) -> Bool {
 }
 
 pub spec fn Frames.count(self) -> Int { @entries.size }
+pub spec fn Frames.free_count(self) -> Int { @entries.count(entry => entry.use is :free(_)) }
 
 // Whether every frame but one has the same holder as before, and is retired if and only if it was.
 pub spec fn Frames.differs_only_at(self, before: Frames, changed: Frame?) -> Bool {
@@ -85,7 +88,14 @@ pub fn Frames.budget_left(self) -> Size { max(@budget - @retired_count, 0) }
 
 // How many frames can be handed out. One is held back for each that the budget may yet retire, so
 // that a page has somewhere to go even when the memory is full.
-pub fn Frames.available(self) -> Int { @sound.size + @suspect.size - @budget_left() }
+pub fn Frames.available(self) -> Int {
+  claim result == @free_count() - @budget_left()
+  claim if result + @budget_left() <= 0 {
+    every frame: Frame { not @is_free(frame) }
+  }
+
+  @sound.size + @suspect.size - @budget_left()
+}
 
 // Gives a page a frame, which is a suspect one only if no other is free.
 pub fn Frames.allocate(edit self, page: Page) -> Frame? {

@@ -89,6 +89,9 @@ pub type Layer { geometry: Geometry, history: History, frames: Frames, pages: Li
     if entry.place is :unmapped { entry.owners.is_empty() }
   }
 
+  // There's a free frame for each one that the budget may yet retire.
+  claim @frames.available() >= 0
+
   claim every method { @frames.budget == old @frames.budget }
 
   // Only a report retires a frame or counts as evidence.
@@ -282,6 +285,17 @@ pub fn Layer.touch(edit self, task: Task, page: Page, access: Access) -> Frame f
     succeeds and result == frame
   }
 
+  // A page that's waiting is reloaded as soon as it can be.
+  claim if (old self).owns(task, page) and (old self).is_waiting(page) {
+    if (old self).available_frames() <= 0 {
+      fails :out_of_memory
+    } else if (old self).was_refused_by_store(page) {
+      fails :load_failed
+    } else {
+      succeeds
+    }
+  }
+
   if not @owns(task, page) { fail :not_owner }
   frame = match @pages[Int(page)].place {
     :in_frame(frame, _) => frame
@@ -354,6 +368,10 @@ pub fn Layer.report(edit self, report: Report) -> Outcome fails OutsideMemory us
     }
   }
 
+  // A damaged page with a clean copy is reloaded at once, unless the store refuses or there isn't
+  // one free frame, even among those that are held back.
+  claim @waits_only_for_store(old self) or every each: Frame { not (old @frames).is_free(each) }
+
   Report { address, severity, at } = report
   cell = @geometry.decode(address) else fail OutsideMemory { address }
   frame = @geometry.frame_of(address)
@@ -376,6 +394,7 @@ pub fn Layer.report(edit self, report: Report) -> Outcome fails OutsideMemory us
   for each in endangered {
     invariant @frames.differs_only_at(unmarked, none)
       and @frames.retired_count == unmarked.retired_count
+      and @frames.available() == unmarked.available()
 
     @frames.mark(each, if diagnosis is :cell { :bad_cell } else { :bad_line })
   }
@@ -393,12 +412,14 @@ pub fn Layer.report(edit self, report: Report) -> Outcome fails OutsideMemory us
 fn Layer.evacuate(edit self, reported: Frame, endangered: [Frame], edit outcome: Outcome) {
   claim @follows(old self, outcome, old outcome)
   claim @is_within_budget(old self) and @retired_only(old self, endangered + [reported])
+  claim @waits_only_for_store(old self)
 
   @vacate(reported, edit outcome)
   for stake in Stake.all {
     for frame in endangered {
       invariant @follows(old self, outcome, old outcome)
       invariant @is_within_budget(old self) and @retired_only(old self, endangered + [reported])
+      invariant @waits_only_for_store(old self)
 
       if @frames.budget_left() == 0 { break }
       if @stake(frame) == stake { @vacate(frame, edit outcome) }
@@ -421,6 +442,7 @@ fn Layer.stake(self, frame: Frame) -> Stake {
 fn Layer.vacate(edit self, frame: Frame, edit outcome: Outcome) {
   claim @follows(old self, outcome, old outcome)
   claim @is_within_budget(old self) and @retired_only(old self, [frame])
+  claim @waits_only_for_store(old self)
 
   if @frames.budget_left() == 0 or @frames.is_retired(frame) { return }
 
@@ -448,6 +470,8 @@ fn Layer.write_off(edit self, frame: Frame, edit outcome: Outcome) {
   claim @follows(old self, outcome, old outcome)
   claim @is_retired(frame) and @retired_only(old self, [frame])
   claim @retired_count() == old @retired_count() + 1
+  claim @waits_only_for_store(old self)
+    or (old @available_frames() <= 0 and old @budget_left() == 0)
   claim every page: Page {
     if (old self).frame_of(page) == frame {
       @is_lost(page) == ((old self).clean_copy(page) is none)
@@ -510,6 +534,7 @@ spec fn Layer.place(self, page: Page) -> Place {
 
 pub spec fn Layer.is_mapped(self, page: Page) -> Bool { @place(page) is not :unmapped }
 pub spec fn Layer.is_lost(self, page: Page) -> Bool { @place(page) is :lost }
+pub spec fn Layer.is_waiting(self, page: Page) -> Bool { @place(page) is :waiting(_) }
 
 pub spec fn Layer.clean_copy(self, page: Page) -> Source? {
   match @place(page) {
@@ -562,6 +587,16 @@ spec fn Layer.keeps(self, before: Layer) -> Bool {
           and if before.is_lost(page) { @is_lost(page) }
       }
     }
+}
+
+spec fn Layer.was_refused_by_store(self, page: Page) -> Bool {
+  @clean_copy(page) == :stored and Memory.load(page) returned false
+}
+
+spec fn Layer.waits_only_for_store(self, before: Layer) -> Bool {
+  every page: Page {
+    if @is_waiting(page) and not before.is_waiting(page) { @was_refused_by_store(page) }
+  }
 }
 
 spec fn Layer.is_within_budget(self, before: Layer) -> Bool {
