@@ -57,6 +57,18 @@ pub spec fn Frames.differs_only_at(self, before: Frames, changed: Frame?) -> Boo
   }
 }
 
+pub spec fn Frames.has_same_health(self, before: Frames) -> Bool {
+  @count() == before.count() and every frame: Frame {
+    if Int(frame) < @count() { @health(frame) == before.health(frame) }
+  }
+}
+
+pub spec fn Frames.is_sound(self, frame: Frame) -> Bool {
+  Int(frame) < @count() and @health(frame) is :sound
+}
+
+pub spec fn Frames.has_sound_spare(self) -> Bool { @sound_spare() is not none }
+
 pub spec fn Frames.is_free(self, frame: Frame) -> Bool {
   Int(frame) < @count() and @holder(frame) is none and not @is_retired(frame)
 }
@@ -66,7 +78,7 @@ pub fn Frames.new(count: Size, budget: Size) -> Frames {
 
   claim result.count() == count and result.budget == budget and result.retired_count == 0
   claim every frame: Frame {
-    if Int(frame) < count { result.is_free(frame) }
+    if Int(frame) < count { result.is_free(frame) and result.is_sound(frame) }
   }
 
   // The list is backward, so that the lowest frames are handed out first.
@@ -101,7 +113,9 @@ pub fn Frames.available(self) -> Int {
 pub fn Frames.allocate(edit self, page: Page) -> Frame? {
   claim (result is none) == ((old self).available() <= 0)
   claim if result is some(frame) { (old self).is_free(frame) and @holder(frame) == page }
+  claim if result is some(frame) { @is_sound(frame) == (old self).has_sound_spare() }
   claim @differs_only_at(old self, result) and @retired_count == old @retired_count
+  claim @has_same_health(old self)
 
   if @available() <= 0 { return none }
   frame = @sound.pop() else @suspect.pop() else panic("a frame is available")
@@ -110,7 +124,15 @@ pub fn Frames.allocate(edit self, page: Page) -> Frame? {
 }
 
 // Returns the frame that `take_sound_spare` would take.
-pub fn Frames.sound_spare(self) -> Frame? { @sound.last() }
+pub fn Frames.sound_spare(self) -> Frame? {
+  claim if result is some(frame) {
+    @is_free(frame) and @is_sound(frame)
+  } else {
+    every frame: Frame { not (@is_free(frame) and @is_sound(frame)) }
+  }
+
+  @sound.last()
+}
 
 // Gives a page a sound frame, even one that's held back. The caller then retires the page's old
 // one.
@@ -120,6 +142,7 @@ pub fn Frames.take_sound_spare(edit self, page: Page) {
     and @holder(frame) == page
   claim @differs_only_at(old self, (old self).sound_spare())
     and @retired_count == old @retired_count
+  claim @has_same_health(old self)
 
   frame = @sound.pop() else panic("there's a sound spare")
   @entries[Int(frame)].use = :held(page)
@@ -128,7 +151,7 @@ pub fn Frames.take_sound_spare(edit self, page: Page) {
 pub fn Frames.release(edit self, frame: Frame) {
   require @holder(frame) is not none
 
-  claim @is_free(frame)
+  claim @is_free(frame) and @has_same_health(old self)
   claim @differs_only_at(old self, frame) and @retired_count == old @retired_count
 
   edit entry = @entries[Int(frame)]
@@ -140,6 +163,12 @@ pub fn Frames.release(edit self, frame: Frame) {
 // Records that a frame has a fault, unless it's known to have a worse one.
 pub fn Frames.mark(edit self, frame: Frame, health: Health) {
   claim @differs_only_at(old self, none) and @retired_count == old @retired_count
+  claim every each: Frame {
+    if Int(each) < @count() {
+      was = (old self).health(each)
+      @health(each) == if each == frame and Int(health) > Int(was) { health } else { was }
+    }
+  }
 
   Entry { use, health: was } = @entries[Int(frame)]
   if Int(health) <= Int(was) { return }
@@ -156,7 +185,7 @@ pub fn Frames.mark(edit self, frame: Frame, health: Health) {
 pub fn Frames.retire(edit self, frame: Frame) {
   require not @is_retired(frame)
 
-  claim @is_retired(frame)
+  claim @is_retired(frame) and @has_same_health(old self)
   claim @differs_only_at(old self, frame) and @retired_count == old @retired_count + 1
 
   Entry { use, health } = @entries[Int(frame)]

@@ -3,6 +3,8 @@
 
 pub module
 
+part proofs/steps
+
 import ./frames { Frames }
 import ./geometry { Frame, Geometry }
 import ./history { History }
@@ -339,9 +341,15 @@ pub fn Layer.save(edit self, task: Task, page: Page) fails Fault uses Memory {
 pub fn Layer.report(edit self, report: Report) -> Outcome fails OutsideMemory uses Memory {
   claim fails == not (0 <= report.address < @geometry.total_bytes())
   claim @keeps(old self)
+
+  // The outcome names all that happened, each thing once, and nothing else.
   claim if succeeds {
-    @accounts_for(old self, result, []) and @lists_owners(result.lost)
+    result.cell == @geometry.decode(report.address) and result.severity == report.severity
   }
+
+  claim if succeeds { @accounts_for(old self, result, nothing_done(result)) }
+  claim if succeeds { @lists_owners(result.lost) }
+  claim if fails { identical(self, old self) }
 
   // A line is only condemned if a different cell on it was reported earlier.
   claim if succeeds and result.diagnosis is :line(line) {
@@ -391,7 +399,8 @@ pub fn Layer.report(edit self, report: Report) -> Outcome fails OutsideMemory us
   }
 
   spec unmarked = @frames
-  for each in endangered {
+  for i, each in endangered {
+    invariant every done in endangered[..i] { not @frames.is_sound(done) }
     invariant @frames.differs_only_at(unmarked, none)
       and @frames.retired_count == unmarked.retired_count
       and @frames.available() == unmarked.available()
@@ -400,29 +409,48 @@ pub fn Layer.report(edit self, report: Report) -> Outcome fails OutsideMemory us
   }
 
   var outcome = Outcome { cell, severity, diagnosis }
+  spec marked = self
   if severity is :uncorrectable and not @frames.is_retired(frame) {
     @write_off(frame, edit outcome)
   }
 
-  if not endangered.is_empty() { @evacuate(frame, endangered, edit outcome) }
+  prove endangered.is_empty() or endangered.has(frame)
+  if not endangered.is_empty() {
+    spec between = self
+    spec so_far = outcome
+    @evacuate(frame, endangered, edit outcome)
+    proof steps_add_up(marked, between, self, nothing_done(outcome), so_far, outcome)
+  }
+
   outcome
 }
 
 // Retires as many endangered frames as the budget covers, starting where the most is at stake.
 fn Layer.evacuate(edit self, reported: Frame, endangered: [Frame], edit outcome: Outcome) {
-  claim @follows(old self, outcome, old outcome)
+  proved require endangered.has(reported)
+    and every frame in endangered { not @frames.is_sound(frame) }
+
+  claim @follows(old self, outcome, old outcome) and @moves_to_sound_frames(old self)
   claim @is_within_budget(old self) and @retired_only(old self, endangered + [reported])
   claim @waits_only_for_store(old self)
 
   @vacate(reported, edit outcome)
   for stake in Stake.all {
     for frame in endangered {
-      invariant @follows(old self, outcome, old outcome)
+      invariant @follows(old self, outcome, old outcome) and @moves_to_sound_frames(old self)
       invariant @is_within_budget(old self) and @retired_only(old self, endangered + [reported])
       invariant @waits_only_for_store(old self)
 
       if @frames.budget_left() == 0 { break }
-      if @stake(frame) == stake { @vacate(frame, edit outcome) }
+      if @stake(frame) == stake {
+        spec between = self
+        spec so_far = outcome
+        @vacate(frame, edit outcome)
+        proof {
+          sound_moves_add_up(old self, between, self)
+          steps_add_up(old self, between, self, old outcome, so_far, outcome)
+        }
+      }
     }
   }
 
@@ -440,7 +468,9 @@ fn Layer.stake(self, frame: Frame) -> Stake {
 // Moves a frame's page and retires the frame, if the budget allows and there's a sound frame to go
 // to.
 fn Layer.vacate(edit self, frame: Frame, edit outcome: Outcome) {
-  claim @follows(old self, outcome, old outcome)
+  proved require not @frames.is_sound(frame)
+
+  claim @follows(old self, outcome, old outcome) and @moves_to_sound_frames(old self)
   claim @is_within_budget(old self) and @retired_only(old self, [frame])
   claim @waits_only_for_store(old self)
 
@@ -470,6 +500,12 @@ fn Layer.write_off(edit self, frame: Frame, edit outcome: Outcome) {
   claim @follows(old self, outcome, old outcome)
   claim @is_retired(frame) and @retired_only(old self, [frame])
   claim @retired_count() == old @retired_count() + 1
+  claim if (old @frames).has_sound_spare() {
+    @new_frames_are_sound(old self)
+  } else {
+    not @frames.has_sound_spare()
+  }
+
   claim @waits_only_for_store(old self)
     or (old @available_frames() <= 0 and old @budget_left() == 0)
   claim every page: Page {
@@ -571,8 +607,8 @@ spec fn Layer.is_given_up(self, before: Layer, task: Task, page: Page) -> Bool {
     }
 }
 
-// What handling an error leaves alone: no page changes owners, gains or loses a clean copy, or
-// comes back once it's lost.
+// What handling an error leaves alone. No page changes owners, or gains or loses a clean copy, and
+// a page is only disturbed if its frame is retired. So none comes back once it's lost.
 spec fn Layer.keeps(self, before: Layer) -> Bool {
   identical(@geometry, before.geometry)
     and @frames.budget == before.frames.budget
@@ -584,7 +620,8 @@ spec fn Layer.keeps(self, before: Layer) -> Bool {
       if Int(page) < @pages.size {
         identical(@pages[Int(page)].owners, before.pages[Int(page)].owners)
           and @clean_copy(page) == before.clean_copy(page)
-          and if before.is_lost(page) { @is_lost(page) }
+          and (@is_unchanged(before, page)
+            or (before.frame_of(page) is some(from) and @is_retired(from)))
       }
     }
 }
@@ -609,15 +646,65 @@ spec fn Layer.retired_only(self, before: Layer, allowed: [Frame]) -> Bool {
   }
 }
 
-// Whether the outcome names just the pages that are newly lost, and each that's in a new frame.
-spec fn Layer.accounts_for(self, before: Layer, outcome: Outcome, lost_before: [Loss]) -> Bool {
+// Whether `outcome` adds to `earlier` all that has happened since `before`, and nothing else.
+spec fn Layer.accounts_for(self, before: Layer, outcome: Outcome, earlier: Outcome) -> Bool {
+  @lists_retired(before, outcome.retired, earlier.retired)
+    and @lists_real_moves(before, outcome.moved, earlier.moved)
+    and @lists_real_moves(before, outcome.reloaded, earlier.reloaded)
+    and @lists_pages(before, outcome, earlier)
+    and @lists_each_page_once(before, outcome, earlier)
+}
+
+spec fn Layer.lists_retired(self, before: Layer, retired: [Frame], earlier: [Frame]) -> Bool {
+  retired.size - earlier.size == @retired_count() - before.retired_count() and every frame: Frame {
+    retired.has(frame)
+      == (earlier.has(frame) or (@is_retired(frame) and not before.is_retired(frame)))
+  }
+}
+
+spec fn Layer.lists_real_moves(self, before: Layer, moves: [Move], earlier: [Move]) -> Bool {
+  every move in moves { earlier.has(move) or @has_made(before, move) }
+}
+
+spec fn Layer.lists_pages(self, before: Layer, outcome: Outcome, earlier: Outcome) -> Bool {
   every page: Page {
     names(outcome.lost, page)
-        == (names(lost_before, page) or (@is_lost(page) and not before.is_lost(page)))
+        == (names(earlier.lost, page) or (@is_lost(page) and not before.is_lost(page)))
+      and outcome.waiting.has(page)
+        == (earlier.waiting.has(page) or (@is_waiting(page) and not before.is_waiting(page)))
       and if @frame_of(page) is some(frame) and before.frame_of(page) != frame {
         names_move(outcome, page, frame)
       }
   }
+}
+
+spec fn Layer.lists_each_page_once(
+  self,
+  before: Layer,
+  outcome: Outcome,
+  earlier: Outcome,
+) -> Bool {
+  every page: Page {
+    times_named(outcome, page)
+      == times_named(earlier, page) + Int(@place(page) != before.place(page))
+  }
+}
+
+spec fn nothing_done(like: Outcome) -> Outcome {
+  Outcome { cell: like.cell, severity: like.severity, diagnosis: like.diagnosis }
+}
+
+spec fn Layer.has_made(self, before: Layer, move: Move) -> Bool {
+  before.frame_of(move.page) == move.from
+    and @frame_of(move.page) == move.to
+    and @is_retired(move.from)
+}
+
+spec fn times_named(outcome: Outcome, page: Page) -> Int {
+  outcome.moved.count(move => move.page == page)
+    + outcome.reloaded.count(move => move.page == page)
+    + outcome.waiting.count(each => each == page)
+    + outcome.lost.count(loss => loss.page == page)
 }
 
 spec fn Layer.lists_owners(self, lost: [Loss]) -> Bool {
@@ -633,14 +720,4 @@ spec fn names(lost: [Loss], page: Page) -> Bool {
 spec fn names_move(outcome: Outcome, page: Page, to: Frame) -> Bool {
   (any move in outcome.moved { move.page == page and move.to == to })
     or any move in outcome.reloaded { move.page == page and move.to == to }
-}
-
-// What each step of handling a report guarantees, of the layer and the outcome that it adds to.
-spec fn Layer.follows(self, before: Layer, outcome: Outcome, earlier: Outcome) -> Bool {
-  @keeps(before)
-    and @accounts_for(before, outcome, earlier.lost)
-    and outcome.diagnosis == earlier.diagnosis
-    and outcome.moved.starts_with(earlier.moved)
-    and outcome.reloaded.starts_with(earlier.reloaded)
-    and if before.lists_owners(earlier.lost) { @lists_owners(outcome.lost) }
 }
