@@ -366,6 +366,34 @@ pub fn Layer.report(edit self, report: Report) -> Outcome fails OutsideMemory us
     @retired_only(old self, [@geometry.frame_of(report.address)])
   }
 
+  // A frame is only retired if it's endangered, or if it's the one with an uncorrectable error.
+  claim if succeeds {
+    every each in result.retired {
+      @is_endangered(each, result) or @is_reported_unreadable(each, report)
+    }
+  }
+
+  // Every endangered frame is retired, unless the budget is spent or its page has nowhere to go.
+  claim if succeeds {
+    every each: Frame {
+      if @is_endangered(each, result) { @is_dealt_with(each) }
+    }
+  }
+
+  // The pages that are left in such frames are the ones that are listed as at risk.
+  claim if succeeds {
+    every page: Page {
+      result.at_risk.has(page) == (@frame_of(page) is some(own) and @is_endangered(own, result))
+    }
+  }
+
+  // Frames only stop being sound by being endangered, so the layer can't run out of them otherwise.
+  claim if succeeds {
+    every each: Frame {
+      @frames.is_sound(each) == ((old @frames).is_sound(each) and not @is_endangered(each, result))
+    }
+  }
+
   // After an uncorrectable error the frame is gone, and its page is lost exactly if it had no clean
   // copy.
   claim if succeeds and report.severity is :uncorrectable {
@@ -398,9 +426,14 @@ pub fn Layer.report(edit self, report: Report) -> Outcome fails OutsideMemory us
     :line(line) => @geometry.frames_on(line)
   }
 
+  spec found = Outcome { cell, severity, diagnosis }
+  prove every each: Frame { endangered.has(each) == @is_endangered(each, found) }
   spec unmarked = @frames
   for i, each in endangered {
-    invariant every done in endangered[..i] { not @frames.is_sound(done) }
+    invariant every other: Frame {
+      @frames.is_sound(other) == (unmarked.is_sound(other) and not endangered[..i].has(other))
+    }
+
     invariant @frames.differs_only_at(unmarked, none)
       and @frames.retired_count == unmarked.retired_count
       and @frames.available() == unmarked.available()
@@ -428,15 +461,25 @@ pub fn Layer.report(edit self, report: Report) -> Outcome fails OutsideMemory us
 // Retires as many endangered frames as the budget covers, starting where the most is at stake.
 fn Layer.evacuate(edit self, reported: Frame, endangered: [Frame], edit outcome: Outcome) {
   proved require endangered.has(reported)
-    and every frame in endangered { not @frames.is_sound(frame) }
+    and every frame in endangered { Int(frame) < @frames.count() and not @frames.is_sound(frame) }
 
   claim @follows(old self, outcome, old outcome) and @moves_to_sound_frames(old self)
   claim @is_within_budget(old self) and @retired_only(old self, endangered + [reported])
   claim @waits_only_for_store(old self)
+  claim every frame in endangered { @is_dealt_with(frame) }
+  claim every page: Page {
+    outcome.at_risk.has(page) == (@frame_of(page) is some(frame) and endangered.has(frame))
+  }
 
   @vacate(reported, edit outcome)
-  for stake in Stake.all {
-    for frame in endangered {
+  for rank, stake in Stake.all {
+    invariant every each in endangered { Int(@stake(each)) >= rank or @is_dealt_with(each) }
+
+    for i, frame in endangered {
+      invariant every k, each in endangered {
+        Int(@stake(each)) >= (if k < i { rank + 1 } else { rank }) or @is_dealt_with(each)
+      }
+
       invariant @follows(old self, outcome, old outcome) and @moves_to_sound_frames(old self)
       invariant @is_within_budget(old self) and @retired_only(old self, endangered + [reported])
       invariant @waits_only_for_store(old self)
@@ -473,6 +516,8 @@ fn Layer.vacate(edit self, frame: Frame, edit outcome: Outcome) {
   claim @follows(old self, outcome, old outcome) and @moves_to_sound_frames(old self)
   claim @is_within_budget(old self) and @retired_only(old self, [frame])
   claim @waits_only_for_store(old self)
+  claim @is_dealt_with(frame) and @retired_count() >= old @retired_count()
+  claim @leaves_other_suspects(old self, frame)
 
   if @frames.budget_left() == 0 or @frames.is_retired(frame) { return }
 
@@ -634,6 +679,27 @@ spec fn Layer.waits_only_for_store(self, before: Layer) -> Bool {
   every page: Page {
     if @is_waiting(page) and not before.is_waiting(page) { @was_refused_by_store(page) }
   }
+}
+
+// Whether a frame holds the bad cell, or part of the failing line, that an outcome found.
+spec fn Layer.is_endangered(self, frame: Frame, outcome: Outcome) -> Bool {
+  match outcome.diagnosis {
+    :isolated | :known_line => false
+    :cell => @geometry.holds(frame, outcome.cell)
+    :line(line) => @geometry.crosses(line, frame)
+  }
+}
+
+spec fn Layer.is_reported_unreadable(self, frame: Frame, report: Report) -> Bool {
+  report.severity is :uncorrectable
+    and 0 <= report.address < @geometry.total_bytes()
+    and frame == @geometry.frame_of(report.address)
+}
+
+spec fn Layer.is_dealt_with(self, frame: Frame) -> Bool {
+  @is_retired(frame)
+    or @budget_left() == 0
+    or not (@frames.is_free(frame) or @frames.has_sound_spare())
 }
 
 spec fn Layer.is_within_budget(self, before: Layer) -> Bool {
