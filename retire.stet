@@ -387,6 +387,17 @@ pub fn Layer.report(edit self, report: Report) -> Outcome fails OutsideMemory us
     }
   }
 
+  // A short budget goes to the reported frame, and then to those with the most at stake.
+  claim if succeeds and @frames.has_sound_spare() {
+    every kept: Frame {
+      if @is_endangered(kept, result) and not @is_retired(kept) {
+        every gone in result.retired {
+          (old self).goes_first(gone, kept, @geometry.frame_of(report.address))
+        }
+      }
+    }
+  }
+
   // Frames only stop being sound by being endangered, so the layer can't run out of them otherwise.
   claim if succeeds {
     every each: Frame {
@@ -402,6 +413,23 @@ pub fn Layer.report(edit self, report: Report) -> Outcome fails OutsideMemory us
         @is_lost(page) == ((old self).clean_copy(page) is none)
       }
     }
+  }
+
+  // A page that leaves its frame is moved intact, unless the memory said that the frame is
+  // unreadable. So nothing else can lose it, or harm its owners.
+  claim if succeeds { were_copied(result.moved, []) }
+  claim if succeeds {
+    every page: Page {
+      if (old self).frame_of(page) is some(from) and @is_retired(from) {
+        is_moved(result, page)
+          or @is_reported_unreadable(from, report)
+          or Memory.transfer(from) returned false
+      }
+    }
+  }
+
+  claim if succeeds {
+    every move in result.moved { not @is_reported_unreadable(move.from, report) }
   }
 
   // A damaged page with a clean copy is reloaded at once, unless the store refuses or there isn't
@@ -452,7 +480,19 @@ pub fn Layer.report(edit self, report: Report) -> Outcome fails OutsideMemory us
     spec between = self
     spec so_far = outcome
     @evacuate(frame, endangered, edit outcome)
+    prove if @frames.has_sound_spare() { between.keeps_stakes(marked) }
+    prove every each in endangered { marked.stake(each) == (old self).stake(each) }
+    prove if @frames.has_sound_spare() { @retires_in_order(marked, endangered, frame) }
+    prove between.lists_real_moves(marked, so_far.moved, []) and so_far.moved.is_empty()
+    prove @lists_real_moves(between, outcome.moved, [])
+    prove every move in outcome.moved { not between.is_retired(move.from) }
     proof steps_add_up(marked, between, self, nothing_done(outcome), so_far, outcome)
+    prove every each: Frame { endangered.has(each) == @is_endangered(each, outcome) }
+    prove every gone in outcome.retired {
+      endangered.has(gone) and @is_retired(gone) and not (old self).is_retired(gone)
+    }
+
+    prove if @frames.has_sound_spare() { @retires_in_order(old self, endangered, frame) }
   }
 
   outcome
@@ -466,7 +506,9 @@ fn Layer.evacuate(edit self, reported: Frame, endangered: [Frame], edit outcome:
   claim @follows(old self, outcome, old outcome) and @moves_to_sound_frames(old self)
   claim @is_within_budget(old self) and @retired_only(old self, endangered + [reported])
   claim @waits_only_for_store(old self)
+  claim @copies_what_it_can(old self, outcome, old outcome)
   claim every frame in endangered { @is_dealt_with(frame) }
+  claim @retires_in_order(old self, endangered, reported) and @is_dealt_with(reported)
   claim every page: Page {
     outcome.at_risk.has(page) == (@frame_of(page) is some(frame) and endangered.has(frame))
   }
@@ -483,6 +525,9 @@ fn Layer.evacuate(edit self, reported: Frame, endangered: [Frame], edit outcome:
       invariant @follows(old self, outcome, old outcome) and @moves_to_sound_frames(old self)
       invariant @is_within_budget(old self) and @retired_only(old self, endangered + [reported])
       invariant @waits_only_for_store(old self)
+      invariant @retires_in_order(old self, endangered, reported) and @is_dealt_with(reported)
+      invariant @keeps_stakes(old self)
+      invariant @copies_what_it_can(old self, outcome, old outcome)
 
       if @frames.budget_left() == 0 { break }
       if @stake(frame) == stake {
@@ -504,6 +549,14 @@ fn Layer.evacuate(edit self, reported: Frame, endangered: [Frame], edit outcome:
 type Stake = only_copy | clean_page | nothing
 
 fn Layer.stake(self, frame: Frame) -> Stake {
+  claim every page: Page {
+    if @frame_of(page) == frame {
+      result == if @clean_copy(page) is none { :only_copy } else { :clean_page }
+    }
+  }
+
+  claim if @frames.is_free(frame) { result == :nothing }
+
   page = @frames.holder(frame) else return :nothing
   if @pages[Int(page)].place is :in_frame(_, some(_)) { :clean_page } else { :only_copy }
 }
@@ -517,7 +570,8 @@ fn Layer.vacate(edit self, frame: Frame, edit outcome: Outcome) {
   claim @is_within_budget(old self) and @retired_only(old self, [frame])
   claim @waits_only_for_store(old self)
   claim @is_dealt_with(frame) and @retired_count() >= old @retired_count()
-  claim @leaves_other_suspects(old self, frame)
+  claim @keeps_stakes(old self)
+  claim @copies_what_it_can(old self, outcome, old outcome)
 
   if @frames.budget_left() == 0 or @frames.is_retired(frame) { return }
 
@@ -544,9 +598,9 @@ fn Layer.vacate(edit self, frame: Frame, edit outcome: Outcome) {
 fn Layer.write_off(edit self, frame: Frame, edit outcome: Outcome) {
   claim @follows(old self, outcome, old outcome)
   claim @is_retired(frame) and @retired_only(old self, [frame])
-  claim @retired_count() == old @retired_count() + 1
+  claim @retired_count() == old @retired_count() + 1 and outcome.moved == old outcome.moved
   claim if (old @frames).has_sound_spare() {
-    @new_frames_are_sound(old self)
+    @new_frames_are_sound(old self) and @keeps_stakes(old self)
   } else {
     not @frames.has_sound_spare()
   }
@@ -694,6 +748,20 @@ spec fn Layer.is_reported_unreadable(self, frame: Frame, report: Report) -> Bool
   report.severity is :uncorrectable
     and 0 <= report.address < @geometry.total_bytes()
     and frame == @geometry.frame_of(report.address)
+}
+
+spec fn Layer.goes_first(self, frame: Frame, other: Frame, reported: Frame) -> Bool {
+  frame == reported or (other != reported and Int(@stake(frame)) <= Int(@stake(other)))
+}
+
+spec fn is_moved(outcome: Outcome, page: Page) -> Bool {
+  any move in outcome.moved { move.page == page }
+}
+
+spec fn were_copied(moves: [Move], earlier: [Move]) -> Bool {
+  every move in moves {
+    earlier.has(move) or Memory.transfer(move.from, move.to) returned true
+  }
 }
 
 spec fn Layer.is_dealt_with(self, frame: Frame) -> Bool {

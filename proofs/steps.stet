@@ -35,10 +35,31 @@ spec fn Layer.moves_to_sound_frames(self, before: Layer) -> Bool {
     }
 }
 
-spec fn Layer.leaves_other_suspects(self, before: Layer, vacated: Frame) -> Bool {
+// The frames that are still to be vacated have the same pages in them.
+spec fn Layer.keeps_stakes(self, before: Layer) -> Bool {
   every frame: Frame {
-    if Int(frame) < @frames.count() and frame != vacated and not @frames.is_sound(frame) {
+    if Int(frame) < @frames.count() and not @is_retired(frame) and not @frames.is_sound(frame) {
       @frames.holder(frame) == before.frames.holder(frame) and @stake(frame) == before.stake(frame)
+    }
+  }
+}
+
+spec fn Layer.copies_what_it_can(self, before: Layer, outcome: Outcome, earlier: Outcome) -> Bool {
+  were_copied(outcome.moved, earlier.moved) and every page: Page {
+    if before.frame_of(page) is some(from) and @is_retired(from) {
+      is_moved(outcome, page) or Memory.transfer(from) returned false
+    }
+  }
+}
+
+spec fn Layer.retires_in_order(self, before: Layer, endangered: [Frame], reported: Frame) -> Bool {
+  if @frames.has_sound_spare() {
+    every kept in endangered {
+      every gone in endangered {
+        if not @is_retired(kept) and @is_retired(gone) and not before.is_retired(gone) {
+          before.goes_first(gone, kept, reported)
+        }
+      }
     }
   }
 }
