@@ -67,6 +67,10 @@ pub spec fn Frames.is_sound(self, frame: Frame) -> Bool {
   Int(frame) < @count() and @health(frame) is :sound
 }
 
+pub spec fn Frames.is_condemned(self, frame: Frame) -> Bool {
+  Int(frame) < @count() and @health(frame) is :bad_line
+}
+
 pub spec fn Frames.has_sound_spare(self) -> Bool { @sound_spare() is not none }
 
 pub spec fn Frames.is_free(self, frame: Frame) -> Bool {

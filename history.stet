@@ -1,6 +1,8 @@
 // Remembers the cells that erred most recently, and works out whether an error is chance, a bad
 // cell or part of a failing line.
 
+part proofs/search
+
 import masks
 import ./geometry { Cell, Line }
 
@@ -35,13 +37,16 @@ pub type History {
   entries: [Entry; table_size] = [Entry { bank: 0, last_at: 0s, count: 0 }; table_size],
   pub readonly size: Size = 0,
 } where size <= table_size
+  claim every i in 0..@size {
+    every j in 0..i { @cell(i) != @cell(j) }
+  }
 
 pub spec fn History.cell(self, i: Int) -> Cell {
   Cell { bank: @entries[i].bank, row: @rows[i], column: @columns[i] }
 }
 
 pub fn History.new(thresholds: Thresholds) -> History {
-  claim result.size == 0
+  claim result.size == 0 and result.follows(thresholds)
 
   History { thresholds }
 }
@@ -50,6 +55,7 @@ pub fn History.new(thresholds: Thresholds) -> History {
 // longest ago is forgotten.
 pub fn History.record(edit self, cell: Cell, at: Duration) -> Diagnosis {
   claim never allocates
+  claim result == (old self).diagnosis(cell, at) and @has_recorded(old self, cell, at)
 
   // A line is only condemned on the evidence of this cell and a different one that was reported.
   claim if result is :line(line) {
@@ -69,6 +75,22 @@ pub fn History.record(edit self, cell: Cell, at: Duration) -> Diagnosis {
       if has_bit(matches, k) { @rows[k] == cell.row or @columns[k] == cell.column }
     }
 
+    invariant in_row == @cells_seen(cell.whole_row(), cell, at, matches)
+    invariant in_column == @cells_seen(cell.whole_column(), cell, at, matches)
+    invariant if is_new {
+      count == 1 and every k in 0..@size { @cell(k) != cell or has_bit(matches, k) }
+    } else {
+      slot < @size
+        and @cell(slot) == cell
+        and not has_bit(matches, slot)
+        and count
+          == if @is_recent(slot, at) {
+            min(Int(@entries[slot].count) + 1, @thresholds.repeats)
+          } else {
+            1
+          }
+    }
+
     invariant in_row == 1
       or any k in 0..@size { @cell(k) != cell and cell.whole_row().has(@cell(k)) }
     invariant in_column == 1
@@ -78,7 +100,10 @@ pub fn History.record(edit self, cell: Cell, at: Duration) -> Diagnosis {
       and (if is_new { slot == min(@size, table_size - 1) } else { slot < @size })
 
     i = masks.first_set_bit(matches)
+    spec unseen = matches
     matches = masks.clear_first_set_bit(matches)
+    proof @seeing_one(cell.whole_row(), cell, at, unseen, matches, i)
+    proof @seeing_one(cell.whole_column(), cell, at, unseen, matches, i)
     entry = @entries[i]
     if i >= @size or entry.bank != cell.bank { continue }
     same_row = @rows[i] == cell.row
@@ -95,6 +120,7 @@ pub fn History.record(edit self, cell: Cell, at: Duration) -> Diagnosis {
     }
   }
 
+  prove @find(cell) == if is_new { none } else { slot }
   if is_new and @size < table_size { @size += 1 }
   put_first(edit @rows, slot, cell.row)
   put_first(edit @columns, slot, cell.column)
@@ -117,4 +143,55 @@ fn put_first<T: Plain>(edit items: [T], slot: Size, item: T) {
 
   items.copy_items(0, 1, slot)
   items[0] = item
+}
+
+// The claims above are written in terms of these definitions, which are never compiled.
+
+pub spec fn History.follows(self, thresholds: Thresholds) -> Bool { @thresholds == thresholds }
+
+// What the thresholds make of another error.
+pub spec fn History.diagnosis(self, cell: Cell, at: Duration) -> Diagnosis {
+  if @cells_on(cell.whole_row(), cell, at) >= @thresholds.cells { return :line(cell.whole_row()) }
+  if @cells_on(cell.whole_column(), cell, at) >= @thresholds.cells {
+    return :line(cell.whole_column())
+  }
+
+  if @repeats(cell, at) >= @thresholds.repeats { :cell } else { :isolated }
+}
+
+// The cell now comes first, and the others keep their order and their entries. The last of them is
+// only forgotten if the cell is new and the table was full.
+pub spec fn History.has_recorded(self, before: History, cell: Cell, at: Duration) -> Bool {
+  known = before.find(cell)
+  @thresholds == before.thresholds
+    and @size == (if known is none { min(before.size + 1, table_size) } else { before.size })
+    and @cell(0) == cell
+    and @entries[0].last_at == at
+    and Int(@entries[0].count) == min(before.repeats(cell, at), @thresholds.repeats)
+    and every i in 1..@size {
+      was = if i <= (known else table_size) { i - 1 } else { i }
+      @cell(i) == before.cell(was) and @entries[i] == before.entries[was]
+    }
+}
+
+spec fn History.find(self, cell: Cell) -> Int? {
+  range_list(0, @size).find_where(i => @cell(i) == cell)
+}
+
+// How many errors in a run the cell has had, counting this one.
+spec fn History.repeats(self, cell: Cell, at: Duration) -> Int {
+  if @find(cell) is some(i) and @is_recent(i, at) { Int(@entries[i].count) + 1 } else { 1 }
+}
+
+// How many different cells of a line have erred within the window, counting this one.
+spec fn History.cells_on(self, line: Line, cell: Cell, at: Duration) -> Int {
+  1 + range_list(0, table_size).count(i => @is_neighbor(i, line, cell, at))
+}
+
+spec fn History.is_neighbor(self, i: Int, line: Line, cell: Cell, at: Duration) -> Bool {
+  0 <= i < @size and @cell(i) != cell and line.has(@cell(i)) and @is_recent(i, at)
+}
+
+spec fn History.is_recent(self, i: Int, at: Duration) -> Bool {
+  (at - @entries[i].last_at).abs() <= @thresholds.window
 }

@@ -103,6 +103,7 @@ pub type Layer { geometry: Geometry, history: History, frames: Frames, pages: Li
       and @pages.size == old @pages.size
       and @retired_count() == old @retired_count()
       and @retired_only(old self, [])
+      and @frames.has_same_health(old @frames)
   }
 
   // Retirement is for good.
@@ -134,7 +135,13 @@ pub fn Layer.new(
   }
 
   claim if succeeds {
-    result.history.size == 0 and identical(result.geometry, geometry)
+    result.history.size == 0 and result.history.follows(thresholds)
+  }
+
+  claim if succeeds {
+    identical(result.geometry, geometry) and every frame: Frame {
+      if Int(frame) < geometry.frame_count() { result.frames.is_sound(frame) }
+    }
   }
 
   claim if succeeds {
@@ -252,6 +259,7 @@ pub fn Layer.end_task(edit self, task: Task) {
       and @pages.size == old @pages.size
       and @retired_count() == old @retired_count()
       and @retired_only(old self, [])
+      and @frames.has_same_health(old @frames)
     invariant every page: Page {
       if Int(page) < n and (old self).owns(task, page) {
         @is_given_up(old self, task, page)
@@ -351,6 +359,16 @@ pub fn Layer.report(edit self, report: Report) -> Outcome fails OutsideMemory us
   claim if succeeds { @lists_owners(result.lost) }
   claim if fails { identical(self, old self) }
 
+  // The history decides, unless the frame is on a line that was condemned earlier.
+  claim if succeeds {
+    if (old @frames).is_condemned(@geometry.frame_of(report.address)) {
+      result.diagnosis is :known_line and identical(@history, old @history)
+    } else {
+      result.diagnosis == (old @history).diagnosis(result.cell, report.at)
+        and @history.has_recorded(old @history, result.cell, report.at)
+    }
+  }
+
   // A line is only condemned if a different cell on it was reported earlier.
   claim if succeeds and result.diagnosis is :line(line) {
     any i in 0..old @history.size {
@@ -402,6 +420,9 @@ pub fn Layer.report(edit self, report: Report) -> Outcome fails OutsideMemory us
   claim if succeeds {
     every each: Frame {
       @frames.is_sound(each) == ((old @frames).is_sound(each) and not @is_endangered(each, result))
+        and @frames.is_condemned(each)
+          == ((old @frames).is_condemned(each)
+            or (result.diagnosis is :line(_) and @is_endangered(each, result)))
     }
   }
 
@@ -460,6 +481,9 @@ pub fn Layer.report(edit self, report: Report) -> Outcome fails OutsideMemory us
   for i, each in endangered {
     invariant every other: Frame {
       @frames.is_sound(other) == (unmarked.is_sound(other) and not endangered[..i].has(other))
+        and @frames.is_condemned(other)
+          == (unmarked.is_condemned(other)
+            or (diagnosis is :line(_) and endangered[..i].has(other)))
     }
 
     invariant @frames.differs_only_at(unmarked, none)
@@ -488,6 +512,9 @@ pub fn Layer.report(edit self, report: Report) -> Outcome fails OutsideMemory us
     prove every move in outcome.moved { not between.is_retired(move.from) }
     proof steps_add_up(marked, between, self, nothing_done(outcome), so_far, outcome)
     prove every each: Frame { endangered.has(each) == @is_endangered(each, outcome) }
+    prove between.retired_only(marked, [frame]) and @retired_only(between, endangered)
+    prove @retired_only(old self, endangered)
+    prove @lists_retired(old self, outcome.retired, [])
     prove every gone in outcome.retired {
       endangered.has(gone) and @is_retired(gone) and not (old self).is_retired(gone)
     }
