@@ -315,6 +315,7 @@ pub spec fn Geometry.position(self, cell: Cell) -> Int {
 }
 
 pub spec fn Geometry.frame_number(self, cell: Cell) -> Int {
+  opaque
   @position(cell) * word_bytes / @page_bytes()
 }
 

@@ -13,7 +13,8 @@ pub type Severity = corrected | uncorrectable
 // started.
 pub data Report { address: Int, severity: Severity, at: Duration }
 
-// The frames, and a store, such as a disk, that has a place for a copy of each page.
+// The frames, and a store, such as a disk, that has a place for a copy of each page. An operation
+// may change only the frame or the place that it fills, even if it fails.
 pub port Memory {
   // Fills a frame with zeros.
   clear(frame: Frame)

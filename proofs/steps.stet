@@ -6,6 +6,7 @@ part of retire
 spec fn Layer.follows(self, before: Layer, outcome: Outcome, earlier: Outcome) -> Bool {
   @keeps(before)
     and identical(@history, before.history)
+    and identical(@latest, before.latest)
     and @frames.has_same_health(before.frames)
     and @accounts_for(before, outcome, earlier)
     and outcome.cell == earlier.cell
@@ -44,10 +45,36 @@ spec fn Layer.keeps_stakes(self, before: Layer) -> Bool {
   }
 }
 
-spec fn Layer.copies_what_it_can(self, before: Layer, outcome: Outcome, earlier: Outcome) -> Bool {
+spec fn unreadable_frame(outcome: Outcome, reported: Frame) -> Frame? {
+  if outcome.severity is :uncorrectable { reported } else { none }
+}
+
+spec fn Layer.are_suspect(self, frames: [Frame]) -> Bool {
+  every frame in frames { Int(frame) < @frames.count() and not @frames.is_sound(frame) }
+}
+
+spec fn Layer.lists_at_risk(self, outcome: Outcome, endangered: [Frame]) -> Bool {
+  every page: Page {
+    outcome.at_risk.has(page) == (@frame_of(page) is some(frame) and endangered.has(frame))
+  }
+}
+
+spec fn Layer.has_written_off(self, before: Layer, frame: Frame) -> Bool {
+  @is_retired(frame) and every page: Page {
+    if before.frame_of(page) == frame { @is_lost(page) == (before.clean_copy(page) is none) }
+  }
+}
+
+spec fn Layer.copies_what_it_can(
+  self,
+  before: Layer,
+  outcome: Outcome,
+  earlier: Outcome,
+  unreadable: Frame?,
+) -> Bool {
   were_copied(outcome.moved, earlier.moved) and every page: Page {
     if before.frame_of(page) is some(from) and @is_retired(from) {
-      is_moved(outcome, page) or Memory.transfer(from) returned false
+      is_moved(outcome, page) or unreadable == from or Memory.transfer(from) returned false
     }
   }
 }
