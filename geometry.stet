@@ -225,7 +225,9 @@ pub fn Geometry.frames_on(self, line: Line) -> List<Frame> {
       Int(frames[k]) < @frame_count() and @holds(frames[k], line.cell(k << inside))
     }
 
+    proof join(i, 0, @length_bits(line) - inside, inside)
     address = @encode(line.cell(i << inside)) else return []
+    proof @fields(line.cell(i << inside))
     frames.push(@frame_of(address))
   }
 
@@ -265,6 +267,8 @@ fn Geometry.bits_inside_page(self, line: Line) -> Bits {
 
 // Returns the cell that's this far along a line.
 fn Line.cell(self, n: Int) -> Cell {
+  proved require 0 <= n < 1 << if self is :row(_) { 16 } else { 32 }
+
   match self {
     :row(Row { bank, row }) => Cell { bank, row, column: u16(n) }
     :column(Column { bank, column }) => Cell { bank, row: u32(n), column }

@@ -3,6 +3,10 @@
 
 pub module
 
+// These computers can't be restarted, so each index and sum here, and in what this imports, is
+// proved.
+must only panic explicitly
+
 part proofs/steps
 
 import ./contents { Contents, Data }
@@ -604,6 +608,7 @@ fn Layer.evacuate(edit self, reported: Frame, endangered: [Frame], edit outcome:
 
   @vacate(reported, edit outcome)
   for rank, stake in Stake.all {
+    invariant @are_suspect(endangered)
     invariant every each in endangered { Int(@stake(each)) >= rank or @is_dealt_with(each) }
 
     for i, frame in endangered {
@@ -615,7 +620,7 @@ fn Layer.evacuate(edit self, reported: Frame, endangered: [Frame], edit outcome:
       invariant @is_within_budget(old self) and @retired_only(old self, endangered + [reported])
       invariant @waits_only_for_store(old self)
       invariant @retires_in_order(old self, endangered, reported) and @is_dealt_with(reported)
-      invariant @keeps_stakes(old self)
+      invariant @keeps_stakes(old self) and @are_suspect(endangered)
       invariant @copies_what_it_can(old self, outcome, old outcome, none)
 
       if @frames.budget_left() == 0 { break }
@@ -638,6 +643,8 @@ fn Layer.evacuate(edit self, reported: Frame, endangered: [Frame], edit outcome:
 type Stake = only_copy | clean_page | nothing
 
 fn Layer.stake(self, frame: Frame) -> Stake {
+  proved require Int(frame) < @frames.count()
+
   claim every page: Page {
     if @frame_of(page) == frame {
       result == if @clean_copy(page) is none { :only_copy } else { :clean_page }
@@ -653,7 +660,7 @@ fn Layer.stake(self, frame: Frame) -> Stake {
 // Moves a frame's page and retires the frame, if the budget allows and there's a sound frame to go
 // to.
 fn Layer.vacate(edit self, frame: Frame, edit outcome: Outcome) {
-  proved require not @frames.is_sound(frame)
+  proved require @are_suspect([frame])
 
   claim @follows(old self, outcome, old outcome) and @moves_to_sound_frames(old self)
   claim @is_within_budget(old self) and @retired_only(old self, [frame])
@@ -685,6 +692,8 @@ fn Layer.vacate(edit self, frame: Frame, edit outcome: Outcome) {
 
 // Retires a frame whose contents can't be read, whatever the budget, and reloads or loses its page.
 fn Layer.write_off(edit self, frame: Frame, edit outcome: Outcome) {
+  proved require Int(frame) < @frames.count() and not @is_retired(frame)
+
   claim @follows(old self, outcome, old outcome)
   claim @has_written_off(old self, frame) and @retired_only(old self, [frame])
   claim @changes_only(old self, (old @frames).holder(frame))
@@ -739,6 +748,8 @@ fn Layer.load(edit self, page: Page, source: Source) -> Frame fails Fault {
 }
 
 fn Layer.disown(edit self, task: Task, page: Page) {
+  proved require @owns(task, page)
+
   claim @is_given_up(old self, task, page) and @changes_only(old self, page)
 
   edit entry = @pages[Int(page)]
