@@ -133,7 +133,7 @@ pub fn Frames.allocate(edit self, page: Page) -> Frame? {
   claim @has_same_health(old self)
 
   if @available() <= 0 { return none }
-  frame = @sound.pop() else @suspect.pop() else panic("a frame is available")
+  frame = @sound.pop() else @suspect.pop() else never
   @entries[Int(frame)].use = :held(page)
   frame
 }
@@ -161,7 +161,7 @@ pub fn Frames.take_sound_spare(edit self, page: Page) {
     and @retired_count == old @retired_count
   claim @has_same_health(old self)
 
-  frame = @sound.pop() else panic("there's a sound spare")
+  frame = @sound.pop() else never
   @entries[Int(frame)].use = :held(page)
 }
 

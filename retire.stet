@@ -3,8 +3,8 @@
 
 pub module
 
-// These computers can't be restarted, so each index and sum here, and in what this imports, is
-// proved.
+// These computers can't be restarted, so each index, sum and `never` here and in what this imports
+// is proved. `must not panic` would ask the same of the caller's Memory.
 must only panic explicitly
 
 part proofs/steps
@@ -349,7 +349,7 @@ pub fn Layer.touch(edit self, task: Task, page: Page, access: Access) -> Frame f
     :in_frame(frame, _) => frame
     :waiting(source) => @load(page, source)
     :lost => fail :lost
-    :unmapped => panic("a page that has an owner is mapped")
+    :unmapped => never
   }
 
   if access is :write {
@@ -680,7 +680,7 @@ fn Layer.vacate(edit self, frame: Frame, edit outcome: Outcome) {
       return
     }
 
-    :in_frame(_, clean_copy) = @pages[Int(page)].place else panic("a frame's holder is in it")
+    :in_frame(_, clean_copy) = @pages[Int(page)].place else never
     @frames.take_sound_spare(page)
     @pages[Int(page)].place = :in_frame(to, clean_copy)
     outcome.moved.push(Move { page, from: frame, to })
