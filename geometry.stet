@@ -101,7 +101,6 @@ pub fn Geometry.new(shape: Shape) -> Geometry fails BadShape {
   proof {
     shift_of_sum(bank_bits, row_bits)
     shift_of_sum(bank_bits + row_bits, column_bits)
-    shift_of_sum(bank_bits + row_bits + column_bits, word_bits)
   }
 
   hash_mask = if shape.hashes_banks { u16((1 << bank_bits) - 1) } else { 0 }
@@ -160,7 +159,6 @@ pub fn Geometry.encode(self, cell: Cell) -> Int? {
   word = (burst << @burst_bits) | low_bits(column, @burst_bits)
   proof {
     split(column, @burst_bits)
-    hash(bank, row, Int(@hash_mask), @bank_bits)
     join(
       column >> @burst_bits,
       bank ^ (row & Int(@hash_mask)),

@@ -12,8 +12,6 @@ pub fn Owners.has(self, task: Task) -> Bool { @first == task or @others.has(task
 pub fn Owners.is_empty(self) -> Bool {
   claim result == every task: Task { not @has(task) }
 
-  prove if @first is some(task) { @has(task) }
-  prove every task in @others { @has(task) }
   @first is none and @others.is_empty()
 }
 

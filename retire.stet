@@ -292,13 +292,6 @@ pub fn Layer.end_task(edit self, task: Task) {
       and @retired_only(old self, [])
       and @frames.has_same_health(old @frames)
       and identical(@latest, old @latest)
-    invariant every page: Page {
-      if Int(page) < n and (old self).owns(task, page) {
-        @is_given_up(old self, task, page)
-      } else {
-        @is_unchanged(old self, page)
-      }
-    }
 
     if @pages[n].owners.has(task) { @disown(task, Page(u32(n))) }
   }
@@ -590,7 +583,6 @@ inline fn Layer.respond(edit self, reported: Frame, endangered: [Frame], edit ou
   proof steps_add_up(old self, between, self, old outcome, so_far, outcome)
   prove if @frames.has_sound_spare() { between.keeps_stakes(old self) }
   prove @lists_real_moves(between, outcome.moved, [])
-  prove every move in outcome.moved { not between.is_retired(move.from) }
   prove @retired_only(old self, endangered)
 }
 

@@ -109,7 +109,6 @@ proof fn Geometry.columns_share_a_frame(self, cell: Cell, inside: Bits) {
   } else if p <= @burst_bits + @bank_bits {
     prove inside == @burst_bits
     prove Int(first.column) >> @burst_bits == column >> @burst_bits
-    prove @position(cell) >> @burst_bits == @position(first) >> @burst_bits
     same_high_bits(@position(cell), @position(first), @burst_bits, p)
   } else if p >= @bank_bits + @column_bits {
     same_high_bits(@position(cell), @position(first), @bank_bits + @column_bits, p)
@@ -117,7 +116,6 @@ proof fn Geometry.columns_share_a_frame(self, cell: Cell, inside: Bits) {
     a = (@position(cell) >> @burst_bits) >> @bank_bits
     b = (@position(first) >> @burst_bits) >> @bank_bits
     q = p - @burst_bits - @bank_bits
-    shift_twice(column, @burst_bits, q)
     shift_twice(i << inside, @burst_bits, q)
     same_in_two_parts(a, b, q, @column_bits - @burst_bits)
     shift_twice(@position(cell), @burst_bits, @bank_bits)
