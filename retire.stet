@@ -155,6 +155,7 @@ pub fn Layer.new(
   thresholds: Thresholds = Thresholds {},
   page_count: Int? = none,
 ) -> Layer fails BadSetting {
+  claim succeeds == (0 <= budget <= geometry.frame_count() and 0 <= (page_count else 0) <= 1 << 32)
   claim if succeeds {
     result.frames.budget == budget and result.retired_count() == 0
   }
@@ -315,6 +316,12 @@ pub fn Layer.touch(edit self, task: Task, page: Page, access: Access) -> Frame f
   claim if succeeds { @latest.get(page) == @contents.in_frame(result) }
   claim every each: Page {
     (succeeds and access is :write and each == page) or @latest.get(each) == (old @latest).get(each)
+  }
+
+  // A task may write just part of the page, so the rest has to be there first.
+  claim if succeeds and access is :write { Contents.note_write(frame: result) called }
+  claim before Contents.note_write(contents, frame) {
+    (old @latest).get(page) == contents.in_frame(frame)
   }
 
   // Every owner of a lost page faults, and no owner of a page that's in a frame does.
@@ -486,7 +493,9 @@ pub fn Layer.report(edit self, report: Report) -> Outcome fails OutsideMemory us
   }
 
   claim if succeeds {
-    every move in result.moved { not @is_reported_unreadable(move.from, result) }
+    every move in result.moved {
+      not @is_reported_unreadable(move.from, result) and @frames.is_sound(move.to)
+    }
   }
 
   // A damaged page with a clean copy is reloaded at once, unless the store refuses or there isn't
@@ -560,7 +569,7 @@ inline fn Layer.respond(edit self, reported: Frame, endangered: [Frame], edit ou
   claim @waits_only_for_store(old self)
     or (old @available_frames() <= 0 and old @budget_left() == 0)
   claim @copies_what_it_can(old self, outcome, old outcome, unreadable)
-  claim every move in outcome.moved { unreadable != move.from }
+  claim every move in outcome.moved { unreadable != move.from and @frames.is_sound(move.to) }
   claim every frame in outcome.retired { endangered.has(frame) or unreadable == frame }
   claim every frame in endangered { @is_dealt_with(frame) }
   claim @retires_in_order(old self, endangered, reported)
@@ -583,6 +592,10 @@ inline fn Layer.respond(edit self, reported: Frame, endangered: [Frame], edit ou
   proof steps_add_up(old self, between, self, old outcome, so_far, outcome)
   prove if @frames.has_sound_spare() { between.keeps_stakes(old self) }
   prove @lists_real_moves(between, outcome.moved, [])
+  prove every move in outcome.moved {
+    not between.is_retired(move.from) and @frames.is_sound(move.to)
+  }
+
   prove @retired_only(old self, endangered)
 }
 
