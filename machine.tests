@@ -266,6 +266,38 @@ fn Run.decay(edit self, edit rng: random.Rng) {
   @settle()
 }
 
+// Damages each page in turn and reads it back, since a wrong clean copy only shows when it's used.
+fn Run.damage_every_page(edit self) {
+  @machine.dram.is_store_down = false
+  for page in @pages.keys() {
+    if @pages[page].frame is some(frame) {
+      @machine.dram.flip(@machine.dram.geometry.start_of(frame), :uncorrectable)
+      @machine.scrub(frame)
+      @settle()
+      expect @pages[page].is_lost == (@pages[page].clean_copy is none)
+    }
+
+    owners = @pages[page].owners.keys()
+    var fault: Fault? = none
+    for word, value in copy @pages[page].words {
+      expect value == (@machine.read(owners[0], page, word * 8) catch e {
+        fault = e
+        break
+      })
+    }
+
+    @settle(page)
+    if fault is some(reason) {
+      expect reason == if @pages[page].is_lost { :lost } else { :out_of_memory }
+    }
+
+    for task in owners {
+      @machine.layer.unmap(task, page)
+      @disown(task, page)
+    }
+  }
+}
+
 test "tasks read what was written or fault, however the memory fails" (seed: u32) {
   var rng = random.new(seed)
   var run = start(any_setup(each(Kind.all), edit rng))
@@ -274,6 +306,7 @@ test "tasks read what was written or fault, however the memory fails" (seed: u32
   }
 
   run.check_owners()
+  run.damage_every_page()
 }
 
 // Finds the frames that a diagnosis endangers by looking at every word of the memory.

@@ -86,6 +86,20 @@ test "a damaged page is reloaded from its clean copy, and nobody notices" {
   expect outcome.harmed().is_empty() and machine.layer.is_retired(0)
 }
 
+test "a page that came from the store is reloaded from it, time after time" {
+  var machine = small(budget: 4)
+  machine.map(1, 0)
+  machine.write(1, 0, 8, 42)
+  machine.save(1, 0)
+  machine.layer.end_task(1)
+  machine.map(2, 0, :stored)
+  for _ in 0..3 {
+    frame = machine.layer.frame_of(0) else panic("the page is in a frame")
+    outcome = tell(edit machine, 64 * Int(frame), :uncorrectable)
+    expect outcome.reloaded.map(move => move.page) == [Page(0)] and machine.read(2, 0, 8) == 42
+  }
+}
+
 test "a damaged page that was written since its save faults for every owner, and only them" {
   var machine = small(budget: 4)
   machine.map(3, 0)
