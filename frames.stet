@@ -94,19 +94,19 @@ pub fn Frames.new(count: Size, budget: Size) -> Frames {
 }
 
 pub fn Frames.health(self, frame: Frame) -> Health {
-  proved require Int(frame) < @count()
+  require Int(frame) < @entries.size
 
   @entries[Int(frame)].health
 }
 
 pub fn Frames.is_retired(self, frame: Frame) -> Bool {
-  proved require Int(frame) < @count()
+  require Int(frame) < @entries.size
 
   @entries[Int(frame)].use is :retired
 }
 
 pub fn Frames.holder(self, frame: Frame) -> Page? {
-  proved require Int(frame) < @count()
+  require Int(frame) < @entries.size
 
   if @entries[Int(frame)].use is :held(page) { page } else { none }
 }
@@ -152,7 +152,7 @@ pub fn Frames.sound_spare(self) -> Frame? {
 // Gives a page a sound frame, even one that's held back. The caller then retires the page's old
 // one.
 pub fn Frames.take_sound_spare(edit self, page: Page) {
-  proved require @has_sound_spare()
+  require not @sound.is_empty()
 
   claim (old self).sound_spare() is some(frame)
     and (old self).is_free(frame)
@@ -166,7 +166,7 @@ pub fn Frames.take_sound_spare(edit self, page: Page) {
 }
 
 pub fn Frames.release(edit self, frame: Frame) {
-  proved require Int(frame) < @count() and @holder(frame) is not none
+  require Int(frame) < @entries.size and @holder(frame) is not none
 
   claim @is_free(frame) and @has_same_health(old self)
   claim @differs_only_at(old self, frame) and @retired_count == old @retired_count
@@ -179,7 +179,7 @@ pub fn Frames.release(edit self, frame: Frame) {
 
 // Records that a frame has a fault, unless it's known to have a worse one.
 pub fn Frames.mark(edit self, frame: Frame, health: Health) {
-  proved require Int(frame) < @count()
+  require Int(frame) < @entries.size
 
   claim @differs_only_at(old self, none) and @retired_count == old @retired_count
   claim every each: Frame {
@@ -202,7 +202,7 @@ pub fn Frames.mark(edit self, frame: Frame, health: Health) {
 
 // Takes a frame out of service for good. This doesn't ask whether the budget covers it.
 pub fn Frames.retire(edit self, frame: Frame) {
-  proved require Int(frame) < @count() and not @is_retired(frame)
+  require Int(frame) < @entries.size and not @is_retired(frame)
 
   claim @is_retired(frame) and @has_same_health(old self)
   claim @differs_only_at(old self, frame) and @retired_count == old @retired_count + 1
