@@ -28,6 +28,8 @@
 - Reports may come out of order. Two count together if their times are within the window, either way.
 - A short budget goes first to the frame that was reported, then to pages with no clean copy, then to
   clean pages, and then to free frames. A page is only moved to a frame with no known fault.
+- If no sound frame is free, an endangered page stays where it is and is listed as `at_risk`. The budget
+  then goes to the line's free frames.
 - An endangered frame that the budget can't cover stays in service. Its page is listed as `at_risk`,
   and once it's free, it's handed out only when no sound frame is.
 - If a move finds that a page is unreadable, that page is reloaded or lost, as after an uncorrectable
@@ -35,7 +37,10 @@
 - A page that was never written has a clean copy, which is zeros.
 - If a damaged clean page has no frame to go to, or the store fails, it waits. Each touch tries the
   reload again, and fails with `out_of_memory` or `load_failed` until it works. No other page is
-  evicted for it, and its owners aren't listed as harmed.
+  evicted for it, and its owners aren't listed as harmed. Like `map`, such a touch can't use the frames
+  that are held back for the budget.
+- `at_risk` is only about that report's cell or line. A page that's mapped or reloaded into a frame with
+  an earlier fault isn't listed.
 - A lost page can't be shared or saved. Its number can be mapped again once every owner has unmapped it.
 - Callers choose page numbers, and all tasks use one set of them. The store keeps a page's last saved
   copy after it's unmapped, for whichever task maps that number with `:stored`.

@@ -55,30 +55,84 @@ a column condemn that line, if they come within a day. `Thresholds` changes thos
 table of the 64 cells that erred most recently. NOTES.md has the finer rules.
 
 ## What's proved
+These hold for every shape of memory, every setting and any order of calls to a `Layer`.
+
+**Addresses**
+- Each word of the memory decodes to its own cell, in the layout that the `Shape` gives, and
+  encoding undoes decoding. An address outside the memory is refused, and its report changes
+  nothing.
+- The frames that are listed for a line are just those that hold one of its cells.
+
+**Diagnosis**
+- A cell or a line is found to be failing just when the history meets the thresholds. Errors in the
+  frames of a line that's already condemned aren't recorded.
+- The history keeps the 64 cells that were recorded last, only a report changes it, and recording
+  allocates nothing.
+- A line is only condemned if a different cell on it was reported earlier. So one cell never
+  condemns a line, however often it errs.
+
+**Retirement**
 - A retired frame stays retired, no page is ever in one, and `touch` never returns one. No two pages
   have the same frame.
-- A row or a column is only condemned if the history already held a different cell on it, and the
-  history gains no cell but the one reported. So one cell never condemns a line, however often it
-  errs. Short of a condemned line, a report retires no frame but its own.
+- A report only retires the frames of the bad cell or the condemned line, and a frame with an
+  uncorrectable error. No other call retires any.
+- It retires every frame of that cell or line, unless the budget is spent, or the frame has a page
+  and no sound frame is free. The page is moved to a sound frame, unless it turns out to be
+  unreadable.
 - A corrected error never takes the number of retired frames past the budget.
-- An uncorrectable error retires its frame. The page there is lost if it had no clean copy, and no
-  report ever loses a page that has one. Touching a page for writing ends its clean copy.
+- If a sound frame is still free afterward, a short budget went to the reported frame first, then to
+  pages with no clean copy, then to clean pages, and then to free frames.
+
+**Damage**
+- An uncorrectable error retires its frame, and the page there is lost just if it had no clean copy.
+  The only other way to lose a page is to find it unreadable during a move, with no clean copy.
+- A damaged page with a clean copy is reloaded at once, unless the store refused it or no frame at
+  all was free. It then waits, and the first touch that finds a frame available and the store up
+  reloads it.
 - Every owner of a lost page faults on touching it, for as long as they own it. The owners of a page
-  that's in a frame never fault on touching it.
-- An outcome lists just the pages that its report lost, and `harmed()` is just their owners. It also
-  names each page that the report put in a new frame, with that frame.
-- Recording an error in the history allocates nothing.
+  that's in a frame never fault on touching it, and any other task always does.
+
+**Pages and their data**
+- The frame that `touch` returns holds what the page was mapped with or last written with, through
+  any moves and reloads. So does the page's clean copy, while it has one.
+- Touching a page for writing ends its clean copy, and only a save that the store accepted gives it
+  another.
+- `map`, `share` and `unmap` are refused just for the reasons that their faults name. A page that's
+  in a frame can be saved by any owner, unless the memory refuses.
+- Those calls and `touch` leave every other page and its owners alone, and `end_task` gives up just
+  that task's shares. A report changes no page's owners, and only disturbs a page whose frame it
+  retires.
+
+**Outcomes**
+- An outcome lists just the frames that its report retired, and just the pages that it put in new
+  frames (with both frames), left waiting or lost, each once. `at_risk` has just the pages that are
+  still on that report's bad cell or condemned line, and `harmed()` has just the owners of the lost
+  pages.
+
+No index, conversion or `never` in the layer can panic, and nor can its arithmetic, unless a counter
+overflows.
+
+### Where the proofs stop
+- They assume that your `Memory` does what memory.stet says, and contents.stet spells that out. They
+  also assume that a task only uses a frame for the one access that it touched it for, that nothing
+  else writes to the frames or the store, and that every uncorrectable error is reported.
+- They're about the `Layer`, and don't cover `Machine` or the simulated memory.
+- They don't say that a call ends, how long it takes, or that the computer has room for the tables.
 
 ## What's only tested
-- That addresses are decoded correctly, and which frames a line has. These are compared with a walk
-  through every cell of many small memories.
-- That faults are found when the thresholds say, and that their frames are then retired, in the right
-  order, as far as the budget goes. These are compared with plain versions.
-- That a clean page really is reloaded, and that a task always reads what was last written or faults.
-  Four tasks take random turns while cells, rows, columns and the store fail.
-- The rest of an outcome, and its text.
+- `Machine` and the simulated memory, and so that a task's `read` gives the word that it wrote. Four
+  tasks take random turns with every call while cells, rows, columns and the store fail, in memories
+  of 1 to 64 frames with random thresholds, budgets and numbers of pages.
+- That `Geometry` accepts each valid shape, and lists a line's frames once and in order.
+- That a frame with a known fault is handed out last. That's proved of the frame pool, but not
+  claimed of the layer's calls.
+- The order of an outcome's lists, and its text.
 
-Indexes and arithmetic that aren't proved safe are checked at run time.
+## What's checked at run time
+- An address or a frame that you give to `Geometry.frame_of`, `start_of` or the simulated memory has
+  to be in the memory, and an offset that you give to `Machine` has to be in the page. Otherwise the
+  call panics.
+- Indexes and arithmetic in `Machine` and the simulated memory.
 
 ## Speed
 bench/main.stet times the layer alone on a full 8 GiB memory, for which its tables take about 100 MB.
