@@ -143,6 +143,19 @@ test "a clean page waits if there's no frame or no store, and isn't lost" {
   expect machine.read(1, 0) == 42
 }
 
+test "a page that waits for the store is reloaded, even if a task asks for memory meanwhile" {
+  var machine = small(budget: 8)
+  for n in 0..24 { machine.map(1, Page(u32(n))) }
+  machine.write(1, 0, 0, 42)
+  machine.save(1, 0)
+
+  machine.dram.is_store_down = true
+  expect tell(edit machine, 0, :uncorrectable).waiting == [Page(0)]
+  machine.map(2, 24) catch :out_of_memory {}
+  machine.dram.is_store_down = false
+  expect machine.read(1, 0) == 42
+}
+
 test "a save that fails gives no clean copy" {
   var machine = small(budget: 0)
   machine.map(1, 0)
