@@ -68,14 +68,21 @@ fn start(setup: Setup) -> Run {
   Run { machine: Machine { layer, dram: Dram(geometry) }, setup }
 }
 
-fn Run.available_frames(self) -> Int {
-  held = @pages.count((_, owed) => owed.frame is not none)
-  @setup.frame_count() - held - max(@setup.budget, @retired.size)
+fn Run.free_frames(self) -> Int {
+  @setup.frame_count() - @retired.size - @pages.count((_, owed) => owed.frame is not none)
 }
 
-// Why a page can't be given a frame now, if it can't.
+// Each page that isn't lost is owed a frame, whether or not it has one now.
+fn Run.available_frames(self) -> Int {
+  live_pages = @pages.count((_, owed) => not owed.is_lost)
+  max(@setup.frame_count() - live_pages - max(@setup.budget, @retired.size), 0)
+}
+
+// Why a page can't be given a frame now, if it can't. Any free frame will do for one that's
+// waiting.
 fn Run.obstacle(self, page: Page, source: Source?) -> Fault? {
-  if @available_frames() == 0 { return :out_of_memory }
+  room = if @pages.has(page) { @free_frames() } else { @available_frames() }
+  if room == 0 { return :out_of_memory }
   is_loadable = source == :zeros or (@store.has(page) and not @machine.dram.is_store_down)
   if is_loadable { none } else { :load_failed }
 }
@@ -238,8 +245,8 @@ fn Run.request(edit self, edit rng: random.Rng) {
   expect match reason {
     :not_owner => true
     :lost => owed.is_lost
-    :out_of_memory => owed.frame is none and @machine.layer.available_frames() == 0
-    :load_failed => owed.frame is none and @obstacle(page, owed.clean_copy) == :load_failed
+    :out_of_memory | :load_failed =>
+      owed.frame is none and @obstacle(page, owed.clean_copy) == reason
     :save_failed => @machine.dram.is_store_down or owed.is_lost or owed.clean_copy is not none
     :no_such_page | :page_in_use => false
   }

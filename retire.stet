@@ -333,9 +333,10 @@ pub fn Layer.touch(edit self, task: Task, page: Page, access: Access) -> Frame f
     succeeds and result == frame
   }
 
-  // A page that's waiting is reloaded as soon as it can be.
+  // A page that's waiting is reloaded unless the store refuses or there isn't one free frame, even
+  // among those that are held back.
   claim if (old self).owns(task, page) and (old self).is_waiting(page) {
-    if (old self).available_frames() <= 0 {
+    if (old @frames).free_count() == 0 {
       fails :out_of_memory
     } else if (old self).was_refused_by_store(page) {
       fails :load_failed
