@@ -37,8 +37,8 @@
 - A page that was never written has a clean copy, which is zeros.
 - If a damaged clean page has no frame to go to, or the store fails, it waits. Each touch tries the
   reload again, and fails with `out_of_memory` or `load_failed` until it works. No other page is
-  evicted for it, and its owners aren't listed as harmed. Like `map`, such a touch can't use the frames
-  that are held back for the budget.
+  evicted for it, and its owners aren't listed as harmed. `map` leaves a free frame for each page that
+  waits, so `available_frames()` doesn't count those.
 - `at_risk` is only about that report's cell or line. A page that's mapped or reloaded into a frame with
   an earlier fault isn't listed.
 - A lost page can't be shared or saved. Its number can be mapped again once every owner has unmapped it.

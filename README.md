@@ -87,8 +87,8 @@ These hold for every shape of memory, every setting and any order of calls to a 
 - An uncorrectable error retires its frame, and the page there is lost just if it had no clean copy.
   The only other way to lose a page is to find it unreadable during a move, with no clean copy.
 - A damaged page with a clean copy is reloaded at once, unless the store refused it or no frame at
-  all was free. It then waits, and the first touch that finds a frame available and the store up
-  reloads it.
+  all was free. It then waits, and the first touch that finds any frame free and the store up
+  reloads it. `map` never takes a frame that a waiting page needs.
 - Every owner of a lost page faults on touching it, for as long as they own it. The owners of a page
   that's in a frame never fault on touching it, and any other task always does.
 

@@ -137,6 +137,7 @@ test "a clean page waits if there's no frame or no store, and isn't lost" {
   expect outcome.waiting == [Page(0)] and outcome.harmed().is_empty()
   expect machine.read(1, 0) fails :out_of_memory
   machine.layer.unmap(1, 31)
+  expect machine.map(2, 31) fails :out_of_memory
   machine.dram.is_store_down = true
   expect machine.read(1, 0) fails :load_failed
   machine.dram.is_store_down = false
@@ -151,7 +152,7 @@ test "a page that waits for the store is reloaded, even if a task asks for memor
 
   machine.dram.is_store_down = true
   expect tell(edit machine, 0, :uncorrectable).waiting == [Page(0)]
-  machine.map(2, 24) catch :out_of_memory {}
+  expect machine.map(2, 24) fails :out_of_memory
   machine.dram.is_store_down = false
   expect machine.read(1, 0) == 42
 }
