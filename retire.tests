@@ -257,6 +257,13 @@ test "a short budget goes to a clean page before a free frame" {
   expect outcome.retired == [Frame(5), 6] and outcome.at_risk.is_empty()
 }
 
+test "a short budget goes to a page before a free frame, even the one that was reported" {
+  var machine = filled(budget: 1, count: 5)
+  if each(false, true) { machine.save(1, 4) }
+  outcome = tell_corrected(edit machine, [320, 328, 336])
+  expect outcome.moved == [Move { page: 4, from: 4, to: 8 }] and outcome.at_risk.is_empty()
+}
+
 test "damage that's found during a move is never copied" {
   var machine = filled(budget: 4, count: 8)
   machine.save(1, 6)
