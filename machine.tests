@@ -68,9 +68,8 @@ fn start(setup: Setup) -> Run {
   Run { machine: Machine { layer, dram: Dram(geometry) }, setup }
 }
 
-fn Run.free_frames(self) -> Int {
-  @setup.frame_count() - @retired.size - @pages.count((_, owed) => owed.frame is not none)
-}
+fn Run.frames_in_use(self) -> Set<Frame> { Set.of(@pages.filter_map((_, owed) => owed.frame)) }
+fn Run.free_frames(self) -> Int { @setup.frame_count() - @retired.size - @frames_in_use().size }
 
 // Each page that isn't lost is owed a frame, whether or not it has one now.
 fn Run.available_frames(self) -> Int {
@@ -337,7 +336,7 @@ test "each report retires just what it should" (seed: u32) {
   var rng = random.new(seed)
   setup = any_setup(each(Kind.all), edit rng)
   var run = start(setup), history = PlainHistory { thresholds: setup.thresholds }
-  var condemned = Set<Frame>()
+  var condemned = Set<Frame>(), faulty = Set<Frame>()
   geometry = copy run.machine.dram.geometry
   for _ in 0..30 {
     for _ in 0..8 { run.request(edit rng) }
@@ -357,6 +356,8 @@ test "each report retires just what it should" (seed: u32) {
 
     endangered = run.endangered_by(outcome)
     if outcome.diagnosis is :line(_) { condemned.add_all(endangered) }
+    faulty.add_all(endangered)
+    in_use = run.frames_in_use()
 
     // A damaged frame always goes, and then the endangered ones do until the budget is spent.
     var gone = copy run.retired
@@ -373,5 +374,11 @@ test "each report retires just what it should" (seed: u32) {
     })
 
     expect outcome.at_risk.sorted() == staying.sorted()
+
+    // While a page that could be moved stays at risk, the budget isn't spent on empty frames.
+    taken = faulty.union(run.retired).union(run.frames_in_use())
+    if not staying.is_empty() and taken.size < setup.frame_count() {
+      expect in_use.has_all(run.retired.difference(gone))
+    }
   }
 }

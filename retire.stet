@@ -469,6 +469,13 @@ pub fn Layer.report(edit self, report: Report) -> Outcome fails OutsideMemory us
     }
   }
 
+  // No page stays at risk, with somewhere to go, because the budget was spent on an empty frame.
+  claim if succeeds and @frames.has_sound_spare() and not result.at_risk.is_empty() {
+    every gone in result.retired {
+      not (old @frames).is_free(gone) or @is_reported_unreadable(gone, result)
+    }
+  }
+
   // Frames only stop being sound by being endangered, so the layer can't run out of them otherwise.
   claim if succeeds {
     every each: Frame {
