@@ -26,8 +26,9 @@
 - If one error completes both a row and a column, the row is condemned. The column's next error
   condemns the column.
 - Reports may come out of order. Two count together if their times are within the window, either way.
-- A short budget goes first to the frame that was reported, then to pages with no clean copy, then to
-  clean pages, and then to free frames. A page is only moved to a frame with no known fault.
+- A short budget goes first to the page in the frame that was reported, then to pages with no clean
+  copy, then to clean pages, and then to free frames, of which the reported one is first. A page is
+  only moved to a frame with no known fault.
 - If no sound frame is free, an endangered page stays where it is and is listed as `at_risk`. The budget
   then goes to the line's free frames.
 - An endangered frame that the budget can't cover stays in service. Its page is listed as `at_risk`,

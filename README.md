@@ -80,8 +80,9 @@ These hold for every shape of memory, every setting and any order of calls to a 
   and no sound frame is free. The page is moved to a sound frame, unless it turns out to be
   unreadable.
 - A corrected error never takes the number of retired frames past the budget.
-- If a sound frame is still free afterward, a short budget went to the reported frame first, then to
-  pages with no clean copy, then to clean pages, and then to free frames.
+- If a sound frame is still free afterward, a short budget went first to the page in the reported
+  frame, then to pages with no clean copy, then to clean pages, and only then to free frames. A frame
+  with an uncorrectable error goes before them all.
 
 **Damage**
 - An uncorrectable error retires its frame, and the page there is lost just if it had no clean copy.

@@ -458,12 +458,13 @@ pub fn Layer.report(edit self, report: Report) -> Outcome fails OutsideMemory us
     }
   }
 
-  // A short budget goes to the reported frame, and then to those with the most at stake.
+  // Apart from an unreadable frame, which always goes, a short budget is spent in order of urgency.
   claim if succeeds and @frames.has_sound_spare() {
     every kept: Frame {
       if @is_endangered(kept, result) and not @is_retired(kept) {
         every gone in result.retired {
-          (old self).goes_first(gone, kept, @geometry.frame_of(report.address))
+          @is_reported_unreadable(gone, result)
+            or (old self).goes_first(gone, kept, @geometry.frame_of(report.address))
         }
       }
     }
@@ -569,9 +570,16 @@ pub fn Layer.report(edit self, report: Report) -> Outcome fails OutsideMemory us
   }
 
   prove @geometry.frame_of(address) == frame
-  prove @retires_in_order(old self, endangered, frame)
+  prove @retires_in_order(old self, endangered, frame, unreadable_frame(found, frame))
   prove every gone in outcome.retired { @is_retired(gone) and not (old self).is_retired(gone) }
   prove every gone in outcome.retired { endangered.is_empty() or endangered.has(gone) }
+  prove if @frames.has_sound_spare() and not outcome.at_risk.is_empty() {
+    @frame_of(outcome.at_risk[0]) is some(kept)
+      and endangered.has(kept)
+      and not @is_retired(kept)
+      and (old self).stake(kept) is not :nothing
+  }
+
   outcome
 }
 
@@ -586,9 +594,10 @@ inline fn Layer.respond(edit self, reported: Frame, endangered: [Frame], edit ou
   claim @waits_only_for_store(old self) or (old @frames).free_count() == 0
   claim @copies_what_it_can(old self, outcome, old outcome, unreadable)
   claim every move in outcome.moved { unreadable != move.from and @frames.is_sound(move.to) }
+  claim if @frames.has_sound_spare() { @keeps_stakes(old self) }
   claim every frame in outcome.retired { endangered.has(frame) or unreadable == frame }
   claim every frame in endangered { @is_dealt_with(frame) }
-  claim @retires_in_order(old self, endangered, reported)
+  claim @retires_in_order(old self, endangered, reported, unreadable)
   claim if unreadable is none {
     @is_within_budget(old self)
   } else {
@@ -624,28 +633,29 @@ fn Layer.evacuate(edit self, reported: Frame, endangered: [Frame], edit outcome:
   claim @waits_only_for_store(old self)
   claim @copies_what_it_can(old self, outcome, old outcome, none)
   claim every frame in endangered { @is_dealt_with(frame) }
-  claim @retires_in_order(old self, endangered, reported) and @is_dealt_with(reported)
-  claim @lists_at_risk(outcome, endangered)
+  claim @retires_in_order(old self, endangered, reported, none)
+  claim @lists_at_risk(outcome, endangered) and @keeps_stakes(old self)
 
-  @vacate(reported, edit outcome)
-  for rank, stake in Stake.all {
+  for rank, turn in Turn.all {
     invariant @are_suspect(endangered)
-    invariant every each in endangered { Int(@stake(each)) >= rank or @is_dealt_with(each) }
+    invariant every each in endangered {
+      Int(@turn(each, reported)) >= rank or @is_dealt_with(each)
+    }
 
     for i, frame in endangered {
       invariant every k, each in endangered {
-        Int(@stake(each)) >= (if k < i { rank + 1 } else { rank }) or @is_dealt_with(each)
+        Int(@turn(each, reported)) >= (if k < i { rank + 1 } else { rank }) or @is_dealt_with(each)
       }
 
       invariant @follows(old self, outcome, old outcome) and @moves_to_sound_frames(old self)
       invariant @is_within_budget(old self) and @retired_only(old self, endangered + [reported])
       invariant @waits_only_for_store(old self)
-      invariant @retires_in_order(old self, endangered, reported) and @is_dealt_with(reported)
+      invariant @retires_in_order(old self, endangered, reported, none)
       invariant @keeps_stakes(old self) and @are_suspect(endangered)
       invariant @copies_what_it_can(old self, outcome, old outcome, none)
 
       if @frames.budget_left() == 0 { break }
-      if @stake(frame) == stake {
+      if @turn(frame, reported) == turn {
         spec between = self
         spec so_far = outcome
         @vacate(frame, edit outcome)
@@ -660,7 +670,21 @@ fn Layer.evacuate(edit self, reported: Frame, endangered: [Frame], edit outcome:
   outcome.at_risk = endangered.filter_map(frame => @frames.holder(frame))
 }
 
-// What an uncorrectable error in a frame would destroy, from the most to the least.
+// The order in which endangered frames get the budget. Every page comes before any free frame.
+type Turn = reported_page | only_copy | clean_page | reported_free_frame | free_frame
+
+fn Layer.turn(self, frame: Frame, reported: Frame) -> Turn {
+  proved require Int(frame) < @frames.count()
+
+  match @stake(frame) {
+    :nothing => if frame == reported { :reported_free_frame } else { :free_frame }
+    _ if frame == reported => :reported_page
+    :only_copy => :only_copy
+    :clean_page => :clean_page
+  }
+}
+
+// What an uncorrectable error in a frame would destroy.
 type Stake = only_copy | clean_page | nothing
 
 fn Layer.stake(self, frame: Frame) -> Stake {
@@ -879,7 +903,13 @@ spec fn Layer.is_reported_unreadable(self, frame: Frame, outcome: Outcome) -> Bo
 }
 
 spec fn Layer.goes_first(self, frame: Frame, other: Frame, reported: Frame) -> Bool {
-  frame == reported or (other != reported and Int(@stake(frame)) <= Int(@stake(other)))
+  @urgency(frame, reported) >= @urgency(other, reported)
+}
+
+// This doesn't use `Turn`, so that a slip in its order can't change the claims too.
+spec fn Layer.urgency(self, frame: Frame, reported: Frame) -> Int {
+  if @stake(frame) is :nothing { return Int(frame == reported) }
+  if frame == reported { 4 } else if @stake(frame) is :only_copy { 3 } else { 2 }
 }
 
 spec fn is_moved(outcome: Outcome, page: Page) -> Bool {

@@ -264,6 +264,11 @@ test "a short budget goes to a page before a free frame, even the one that was r
   expect outcome.moved == [Move { page: 4, from: 4, to: 8 }] and outcome.at_risk.is_empty()
 }
 
+test "the reported frame is the first of the free ones to go" {
+  var machine = filled(budget: 2, count: 5)
+  expect tell_corrected(edit machine, [384, 392, 400]).retired == [Frame(4), 6]
+}
+
 test "damage that's found during a move is never copied" {
   var machine = filled(budget: 4, count: 8)
   machine.save(1, 6)

@@ -79,12 +79,18 @@ spec fn Layer.copies_what_it_can(
   }
 }
 
-spec fn Layer.retires_in_order(self, before: Layer, endangered: [Frame], reported: Frame) -> Bool {
+spec fn Layer.retires_in_order(
+  self,
+  before: Layer,
+  endangered: [Frame],
+  reported: Frame,
+  unreadable: Frame?,
+) -> Bool {
   if @frames.has_sound_spare() {
     every kept in endangered {
       every gone in endangered {
         if not @is_retired(kept) and @is_retired(gone) and not before.is_retired(gone) {
-          before.goes_first(gone, kept, reported)
+          unreadable == gone or before.goes_first(gone, kept, reported)
         }
       }
     }
