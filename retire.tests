@@ -269,6 +269,25 @@ test "the reported frame is the first of the free ones to go" {
   expect tell_corrected(edit machine, [384, 392, 400]).retired == [Frame(4), 6]
 }
 
+test "a report that's still in the memory's queue only harms those who had the page" {
+  var machine = filled(budget: 4, count: 1)
+  machine.dram.flip(8, :uncorrectable)
+  _ = machine.dram.scrub(0)
+  machine.layer.end_task(1)
+  machine.map(2, 9)
+  machine.write(2, 9, 0, 42)
+  expect machine.read(2, 9) == 42 and machine.take_outcomes().all(one => one.lost.is_empty())
+}
+
+test "a page whose report is still in the queue is reloaded before it's written" {
+  var machine = filled(budget: 4, count: 1)
+  machine.save(1, 0)
+  machine.dram.flip(8, :uncorrectable)
+  _ = machine.dram.scrub(0)
+  machine.write(1, 0, 16, 42)
+  expect machine.read(1, 0, 16) == 42 and machine.read(1, 0) == 100
+}
+
 test "damage that's found during a move is never copied" {
   var machine = filled(budget: 4, count: 8)
   machine.save(1, 6)
