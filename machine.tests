@@ -382,3 +382,56 @@ test "each report retires just what it should" (seed: u32) {
     }
   }
 }
+
+type Two = u32 where it < 2
+type Call = map(Source) | read | write(u64) | save
+data Step { damaged: Two?, ended: Two?, task: Two, page: Two, call: Call }
+
+// Returns what the task is told.
+fn Machine.answer(edit self, step: Step) -> Text {
+  task = Task(step.task)
+  page = Page(step.page)
+  {
+    match step.call {
+      :map(source) => @map(task, page, source)
+      :read => return "{@read(task, page)}"
+      :write(value) => @write(task, page, 0, value)
+      :save => @save(task, page)
+    }
+  } catch fault {
+    return "{fault}"
+  }
+
+  "done"
+}
+
+// Task 0 has both pages, and has written page 1.
+fn with_two_pages() -> Machine {
+  var machine = Machine(Geometry(Shape { banks: 2, rows: 8, columns: 16, page_bytes: 64 }), 0)
+  for page in [Page(0), 1] { machine.map(0, page) }
+  machine.write(0, 1, 0, 42)
+  machine
+}
+
+// Gives a page's frame an uncorrectable error, and returns the frame.
+fn Machine.upset(edit self, page: Two?) -> Frame? {
+  frame = try @layer.frame_of(Page(try page))
+  @dram.flip(@dram.geometry.start_of(frame) + 8, :uncorrectable)
+  frame
+}
+
+test "tasks can't tell whether a report was delivered at once or left in the queue" (
+  steps: List<Step>,
+) {
+  var prompt = with_two_pages(), queued = with_two_pages()
+  for step in steps {
+    if prompt.upset(step.damaged) is some(frame) { prompt.scrub(frame) }
+    if queued.upset(step.damaged) is some(frame) { _ = queued.dram.scrub(frame) }
+    if step.ended is some(task) {
+      prompt.layer.end_task(Task(task))
+      queued.layer.end_task(Task(task))
+    }
+
+    expect queued.answer(step) == prompt.answer(step)
+  }
+}
