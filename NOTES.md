@@ -45,4 +45,6 @@
 - A lost page can't be shared or saved. Its number can be mapped again once every owner has unmapped it.
 - Callers choose page numbers, and all tasks use one set of them. The store keeps a page's last saved
   copy after it's unmapped, for whichever task maps that number with `:stored`.
+- A report is about whichever page has that frame when it reaches the layer. A `Machine` hands over any
+  queued reports before it maps, reads, writes or saves, but `machine.layer`'s own calls don't.
 - A report with an address outside the memory is refused, and changes nothing.

@@ -45,7 +45,7 @@ bench/main.stet does, and use a `Layer` (retire.stet) directly:
 | `share`, `unmap`, `end_task` | Add and remove a page's owners. |
 | `touch(task, page, :read)` | Returns the page's frame, or fails with a `Fault`. Call it for every access, with `:write` for a write. |
 | `save(task, page)` | Stores the page, so that it has a clean copy until it's next written. |
-| `report(report)` | Acts on an error, and returns an `Outcome`. |
+| `report(report)` | Acts on an error, and returns an `Outcome`. Hand over each report before your next call, or it may harm the frame's next page. |
 
 An `Outcome` has the diagnosis, the frames `retired`, the pages `moved`, `reloaded`, `waiting`,
 `at_risk` and `lost`, and the tasks `harmed()`.

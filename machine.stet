@@ -9,6 +9,8 @@ import ./retire { Access, BadSetting, Fault, Layer, Source, Task, Thresholds }
 import ./simulated { Dram }
 
 // The layer's calls that need no memory, such as `share` and `unmap`, are made on `layer` itself.
+// Reading `dram` itself can leave reports in its queue, so each call here acts on those before it
+// uses a frame.
 pub type Machine { pub layer: Layer, pub dram: Dram, outcomes: List<Outcome> = [] }
 
 pub fn Machine.new(
@@ -20,10 +22,12 @@ pub fn Machine.new(
 }
 
 pub fn Machine.map(edit self, task: Task, page: Page, source: Source = :zeros) fails Fault {
+  @deliver_reports()
   with Memory = edit @dram { @layer.map(task, page, source) }
 }
 
 pub fn Machine.save(edit self, task: Task, page: Page) fails Fault {
+  @deliver_reports()
   with Memory = edit @dram { @layer.save(task, page) } catch e {
     @deliver_reports()
     fail e
@@ -70,6 +74,7 @@ fn Machine.deliver_reports(edit self) {
 fn Machine.address(edit self, task: Task, page: Page, offset: Int, access: Access) -> Int {
   require 0 <= offset < @dram.geometry.page_bytes()
 
+  @deliver_reports()
   frame = with Memory = edit @dram { @layer.touch(task, page, access) }
   @dram.geometry.start_of(frame) + offset
 }
