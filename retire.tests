@@ -172,6 +172,17 @@ test "a save that fails gives no clean copy" {
   expect machine.read(1, 0) fails :lost
 }
 
+test "a save that finds a clean page damaged saves the reloaded page" {
+  var machine = small(budget: 0)
+  machine.map(1, 0)
+  machine.dram.flip(8, :uncorrectable)
+  machine.save(1, 0)
+  expect machine.take_outcomes().map(outcome => outcome.reloaded.size) == [1]
+  machine.layer.unmap(1, 0)
+  machine.map(1, 0, :stored)
+  expect machine.read(1, 0, 8) == 0
+}
+
 test "a free frame is retired by an uncorrectable error, and only once" {
   var machine = small(budget: 0)
   expect tell(edit machine, 0, :uncorrectable).retired == [Frame(0)]
