@@ -413,11 +413,8 @@ fn with_two_pages() -> Machine {
   machine
 }
 
-// Gives a page's frame an uncorrectable error, and returns the frame.
-fn Machine.upset(edit self, page: Two?) -> Frame? {
-  frame = try @layer.frame_of(Page(try page))
+fn Machine.upset(edit self, frame: Frame) {
   @dram.flip(@dram.geometry.start_of(frame) + 8, :uncorrectable)
-  frame
 }
 
 test "tasks can't tell whether a report was delivered at once or left in the queue" (
@@ -425,8 +422,16 @@ test "tasks can't tell whether a report was delivered at once or left in the que
 ) {
   var prompt = with_two_pages(), queued = with_two_pages()
   for step in steps {
-    if prompt.upset(step.damaged) is some(frame) { prompt.scrub(frame) }
-    if queued.upset(step.damaged) is some(frame) { _ = queued.dram.scrub(frame) }
+    // A page may be waiting in just one of them, and then it can't be given the same damage.
+    if step.damaged is some(page)
+        and prompt.layer.frame_of(Page(page)) is some(first)
+        and queued.layer.frame_of(Page(page)) is some(second) {
+      prompt.upset(first)
+      prompt.scrub(first)
+      queued.upset(second)
+      _ = queued.dram.scrub(second)
+    }
+
     if step.ended is some(task) {
       prompt.layer.end_task(Task(task))
       queued.layer.end_task(Task(task))
