@@ -246,7 +246,7 @@ fn Run.request(edit self, edit rng: random.Rng) {
     :lost => owed.is_lost
     :out_of_memory | :load_failed =>
       owed.frame is none and @obstacle(page, owed.clean_copy) == reason
-    :save_failed => @machine.dram.is_store_down or owed.is_lost or owed.clean_copy is not none
+    :save_failed => @machine.dram.is_store_down and owed.frame is not none
     :no_such_page | :page_in_use => false
   }
 }
