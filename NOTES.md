@@ -42,6 +42,8 @@
   waits, so `available_frames()` doesn't count those.
 - `at_risk` is only about that report's cell or line. A page that's mapped or reloaded into a frame with
   an earlier fault isn't listed.
+- If `Machine.save` finds damage, it saves the reloaded page or faults as a read would. `Layer.save`
+  fails with `save_failed`, and can be tried again once the error has been reported.
 - A lost page can't be shared or saved. Its number can be mapped again once every owner has unmapped it.
 - Callers choose page numbers, and all tasks use one set of them. The store keeps a page's last saved
   copy after it's unmapped, for whichever task maps that number with `:stored`.

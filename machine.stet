@@ -26,14 +26,20 @@ pub fn Machine.map(edit self, task: Task, page: Page, source: Source = :zeros) f
   with Memory = edit @dram { @layer.map(task, page, source) }
 }
 
+// Damage that a save finds is dealt with as it is in a read.
 pub fn Machine.save(edit self, task: Task, page: Page) fails Fault {
-  @deliver_reports()
-  with Memory = edit @dram { @layer.save(task, page) } catch e {
-    @deliver_reports()
-    fail e
-  }
+  // It only tries again if a frame was retired, so this ends.
+  loop {
+    frame = @touch(task, page, :read)
+    with Memory = edit @dram { @layer.save(task, page) } catch e {
+      @deliver_reports()
+      if @layer.is_retired(frame) { continue }
+      fail e
+    }
 
-  @deliver_reports()
+    @deliver_reports()
+    return
+  }
 }
 
 // Returns the word that holds the byte at this offset in the page.
@@ -74,7 +80,11 @@ fn Machine.deliver_reports(edit self) {
 fn Machine.address(edit self, task: Task, page: Page, offset: Int, access: Access) -> Int {
   require 0 <= offset < @dram.geometry.page_bytes()
 
-  @deliver_reports()
-  frame = with Memory = edit @dram { @layer.touch(task, page, access) }
+  frame = @touch(task, page, access)
   @dram.geometry.start_of(frame) + offset
+}
+
+fn Machine.touch(edit self, task: Task, page: Page, access: Access) -> Frame fails Fault {
+  @deliver_reports()
+  with Memory = edit @dram { @layer.touch(task, page, access) }
 }

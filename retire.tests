@@ -163,11 +163,12 @@ test "a save that fails gives no clean copy" {
   machine.write(1, 0, 0, 42)
   if each(true, false) {
     machine.dram.is_store_down = true
+    expect machine.save(1, 0) fails :save_failed
   } else {
     machine.dram.flip(8, :uncorrectable)
+    expect machine.save(1, 0) fails :lost
   }
 
-  expect machine.save(1, 0) fails :save_failed
   machine.dram.flip(0, :uncorrectable)
   expect machine.read(1, 0) fails :lost
 }
