@@ -61,6 +61,7 @@ These hold for every shape of memory, every setting and any order of calls to a 
 - Each word of the memory decodes to its own cell, in the layout that the `Shape` gives, and
   encoding undoes decoding. An address outside the memory is refused, and its report changes
   nothing.
+- The frames cover the memory exactly, so the layer never hands out one that's outside it.
 - The frames that are listed for a line are just those that hold one of its cells.
 
 **Diagnosis**

@@ -116,7 +116,12 @@ fn exponent(n: Int, low: Bits, high: Bits) -> Bits? {
 
 pub fn Geometry.total_bytes(self) -> Int { 1 << (@row_shift() + @row_bits) }
 pub fn Geometry.page_bytes(self) -> Int { 1 << @page_bits }
-pub fn Geometry.frame_count(self) -> Size { 1 << (@row_shift() + @row_bits - @page_bits) }
+
+pub fn Geometry.frame_count(self) -> Size {
+  claim result * @page_bytes() == @total_bytes()
+
+  1 << (@row_shift() + @row_bits - @page_bits)
+}
 
 // Returns the cell that holds a byte, or none if the address is outside the memory.
 pub fn Geometry.decode(self, address: Int) -> Cell? {

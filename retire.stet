@@ -199,7 +199,12 @@ pub fn Layer.available_frames(self) -> Int {
   max(@frames.available() - @waiting_count, 0)
 }
 
-pub fn Layer.budget_left(self) -> Size { @frames.budget_left() }
+pub fn Layer.budget_left(self) -> Size {
+  claim result == max(@frames.budget - @retired_count(), 0)
+
+  @frames.budget_left()
+}
+
 pub fn Layer.retired_count(self) -> Size { @frames.retired_count }
 
 pub fn Layer.is_retired(self, frame: Frame) -> Bool {
