@@ -80,6 +80,7 @@ These hold for every shape of memory, every setting and any order of calls to a 
 - It retires every frame of that cell or line, unless the budget is spent, or the frame has a page
   and no sound frame is free. The page is moved to a sound frame, unless it turns out to be
   unreadable.
+- No call maps or reloads a page into a frame with a known fault and leaves a sound frame free.
 - A corrected error never takes the number of retired frames past the budget.
 - If a sound frame is still free afterward, a short budget went first to the page in the reported
   frame, then to pages with no clean copy, then to clean pages, and only then to free frames. A frame
@@ -126,8 +127,6 @@ overflows.
   tasks take random turns with every call while cells, rows, columns and the store fail, in memories
   of 1 to 64 frames with random thresholds, budgets and numbers of pages.
 - That `Geometry` accepts each valid shape, and lists a line's frames once and in order.
-- That a frame with a known fault is handed out last. That's proved of the frame pool, but not
-  claimed of the layer's calls.
 - The order of an outcome's lists, and its text.
 
 ## What's checked at run time

@@ -17,12 +17,6 @@ spec fn Layer.follows(self, before: Layer, outcome: Outcome, earlier: Outcome) -
     and if before.lists_owners(earlier.lost) { @lists_owners(outcome.lost) }
 }
 
-spec fn Layer.new_frames_are_sound(self, before: Layer) -> Bool {
-  every page: Page {
-    if @frame_of(page) is some(frame) and before.frame_of(page) != frame { @frames.is_sound(frame) }
-  }
-}
-
 // Pages only leave frames that aren't sound, and only for ones that are. So no page moves twice.
 spec fn Layer.moves_to_sound_frames(self, before: Layer) -> Bool {
   @new_frames_are_sound(before)
