@@ -58,6 +58,7 @@ table of the 64 cells that erred most recently. NOTES.md has the finer rules.
 These hold for every shape of memory, every setting and any order of calls to a `Layer`.
 
 **Addresses**
+- `Geometry` accepts just the shapes whose numbers are powers of two within its limits.
 - Each word of the memory decodes to its own cell, in the layout that the `Shape` gives, and
   encoding undoes decoding. An address outside the memory is refused, and its report changes
   nothing.
@@ -126,7 +127,7 @@ overflows.
 - `Machine` and the simulated memory, and so that a task's `read` gives the word that it wrote. Four
   tasks take random turns with every call while cells, rows, columns and the store fail, in memories
   of 1 to 64 frames with random thresholds, budgets and numbers of pages.
-- That `Geometry` accepts each valid shape, and lists a line's frames once and in order.
+- That `Geometry` lists a line's frames once and in order, and which fault it names in a bad shape.
 - The order of an outcome's lists, and its text.
 
 ## What's checked at run time

@@ -87,6 +87,7 @@ pub type Geometry {
     word_bits + bank_bits + row_bits + column_bits - page_bits <= 32
 
 pub fn Geometry.new(shape: Shape) -> Geometry fails BadShape {
+  claim succeeds == shape.is_valid()
   claim if succeeds { result.has_shape(shape) }
 
   bank_bits = exponent(shape.banks, 0, 16) else fail :banks
@@ -109,6 +110,9 @@ pub fn Geometry.new(shape: Shape) -> Geometry fails BadShape {
 
 // Returns e if n is 2^e, for an e from low to high.
 fn exponent(n: Int, low: Bits, high: Bits) -> Bits? {
+  claim (result is not none) == is_power_within(n, 1 << low, 1 << high)
+  claim if result is some(e) { low <= e <= high and n == 1 << e }
+
   if not n.is_power_of_two() { return none }
   bits = u64(n).trailing_zeros()
   if low <= bits <= high { bits } else { none }
@@ -292,6 +296,21 @@ fn Geometry.row_shift(self) -> Bits { word_bits + @bank_bits + @column_bits }
 fn low_bits(n: Int, count: Bits) -> Int { n & ((1 << count) - 1) }
 
 // The claims above are written in terms of these definitions, which are never compiled.
+
+pub spec fn Shape.is_valid(self) -> Bool {
+  bytes = @banks * @rows * @columns * word_bytes
+  is_power_within(@banks, 1, 1 << 16)
+    and is_power_within(@rows, 1, 1 << 32)
+    and is_power_within(@columns, 1, 1 << 16)
+    and is_power_within(@burst, 1, @columns)
+    and is_power_within(@page_bytes, 8, bytes)
+    and bytes <= 1 << 62
+    and bytes <= @page_bytes * (1 << 32)
+}
+
+spec fn is_power_within(n: Int, low: Int, high: Int) -> Bool {
+  low <= n <= min(high, 1 << 62) and n.is_power_of_two()
+}
 
 pub spec fn Geometry.banks(self) -> Int { 1 << @bank_bits }
 pub spec fn Geometry.rows(self) -> Int { 1 << @row_bits }
