@@ -66,8 +66,9 @@ These hold for every shape of memory, every setting and any order of calls to a 
 - The frames that are listed for a line are just those that hold one of its cells.
 
 **Diagnosis**
-- A cell or a line is found to be failing just when the history meets the thresholds. Errors in the
-  frames of a line that's already condemned aren't recorded.
+- A cell or a line is found to be failing just when the history meets the thresholds. A report finds
+  one fault at most, and a row comes before a column, and both before a cell. Errors in the frames of
+  a line that's already condemned aren't recorded.
 - The history keeps the 64 cells that were recorded last, only a report changes it, and recording
   allocates nothing.
 - A line is only condemned if a different cell on it was reported earlier. So one cell never
@@ -127,6 +128,7 @@ overflows.
 - `Machine` and the simulated memory, and so that a task's `read` gives the word that it wrote. Four
   tasks take random turns with every call while cells, rows, columns and the store fail, in memories
   of 1 to 64 frames with random thresholds, budgets and numbers of pages.
+- That a `Machine`'s calls give the same answers if a report was left in the memory's queue.
 - That `Geometry` lists a line's frames once and in order, and which fault it names in a bad shape.
 - The order of an outcome's lists, and its text.
 
@@ -134,6 +136,8 @@ overflows.
 - An address or a frame that you give to `Geometry.frame_of`, `start_of` or the simulated memory has
   to be in the memory, and an offset that you give to `Machine` has to be in the page. Otherwise the
   call panics.
+- In `Thresholds`, `repeats` and `cells` have to be from 2 to 64, and `window` can't be negative.
+  Otherwise making one panics.
 - Indexes and arithmetic in `Machine` and the simulated memory.
 
 ## Speed

@@ -109,7 +109,7 @@ pub fn History.record(edit self, cell: Cell, at: Duration) -> Diagnosis {
     same_row = @rows[i] == cell.row
 
     // This is a distance, so that reports may come out of order, and so that one with a wild time
-    // affects no others.
+    // affects no other cell's record.
     is_recent = (at - entry.last_at).abs() <= @thresholds.window
     if same_row and @columns[i] == cell.column {
       slot = i
