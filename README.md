@@ -137,7 +137,7 @@ overflows.
   to be in the memory, and an offset that you give to `Machine` has to be in the page. Otherwise the
   call panics.
 - In `Thresholds`, `repeats` and `cells` have to be from 2 to 64, and `window` can't be negative.
-  Otherwise making one panics.
+  Otherwise making one panics, or doesn't compile if the compiler can tell.
 - Indexes and arithmetic in `Machine` and the simulated memory.
 
 ## Speed
