@@ -1,26 +1,11 @@
 # Notes
 
 ## Open questions about the spec
-- **Does the budget apply to uncorrectable errors?** Here such a frame counts against the budget, but
-  is retired even when the budget is spent. The other reading would hand out a frame that has already
-  destroyed data. So the number of retired frames can pass the budget, but only in this way. It can
-  pass it by a lot: if every free frame is on a dead column, one `Machine.read` of a clean page
-  reloads it into each of them in turn, and retires them all.
-- **What if a line has more frames than the budget has left?** Here the rest of the budget is spent on
-  it, starting where the harm would be greatest. One failing column can therefore use up a small budget.
-- **How much evidence makes a fault?** The spec only says that one corrected error isn't enough for a
-  row. The defaults are two errors for a cell and three different cells for a line, within a day.
-- **Should a page that's at risk be moved later?** Here it isn't. If no sound frame is free when its
-  line is condemned, the budget goes to the line's free frames. The alternative is to keep that budget,
-  and move the page once a sound frame is freed.
-- **Should the output name every page that's in a faulty frame?** Here `at_risk` is only about that
-  report's cell or line. Once the sound frames run out, a page that's mapped or reloaded into a frame
-  with an earlier fault isn't listed. The alternatives are to list it, or to refuse such frames.
-- **Should another page be evicted so that a damaged clean one can be reloaded?** Here none is. With
-  the budget spent and no frame free, its owners fault until one is, and aren't listed as harmed.
-- **May any task map any stored page?** Here all tasks use one set of page numbers, and the store keeps
-  a page's copy after it's unmapped, for whichever task maps that number with `:stored`. The
-  alternative is to record who may have each copy.
+- **When does `Machine.rescue` count the pages still at risk?** Copying a page can turn up errors, and
+  their reports, which are handed over after the rescue, can put more pages at risk. Here the count is
+  taken after those reports, so that it agrees with the list when the call returns. It can then be
+  above 0 although the rescue stopped short of its limit with sound frames free, and another rescue
+  moves those pages. The alternative is to count before them, and say 0 while pages are at risk.
 
 ## Rules that must always hold
 1. A retired frame is never handed out again, and no page stays in one.
@@ -31,6 +16,11 @@
 5. Corrected errors never take the number of retired frames past the budget.
 6. The error history stays the same small size, however many reports arrive.
 7. The output names every page that was moved and every task that was harmed, and no others.
+8. A rescue changes no page's data, owners or clean copy, and harms nobody, except the owners of an
+   unreadable page with no clean copy.
+9. Unless it finds a frame unreadable, a rescue never retires past the budget, and never changes how
+   many pages can be mapped.
+10. A rescue that stops short of its limit leaves no page at risk while a sound frame is free.
 
 ## Other rules that a user would notice
 - A cell is one 8-byte word. Errors in different bytes of it are repeats of one cell.
@@ -41,18 +31,28 @@
 - Reports may come out of order. A cell is remembered by the time on its last report, even if an
   earlier one had a later time. It counts toward a new report if that time is within the window,
   either way. So a late report can delay a diagnosis, or join errors that are two windows apart.
-- A short budget goes first to the page in the frame that was reported, then to pages with no clean
-  copy, then to clean pages, and then to free frames, of which the reported one is first. A page is
-  only moved to a frame with no known fault.
-- If no sound frame is free, an endangered page stays where it is and is listed as `at_risk`.
+- An unreadable frame counts against the budget, but is retired even when the budget is spent. If
+  every free frame is on a dead column, one `Machine.read` of a clean page retires them all.
+- One failing line may spend the whole budget.
+- In a report, a short budget goes first to the page in the frame that was reported, then to pages with
+  no clean copy, then to clean pages, and then to free frames, of which the reported one is first. A
+  page is only moved to a frame with no known fault.
+- If no sound frame is free, an endangered page stays where it is and is listed as `at_risk`. The
+  report then spends the budget on the line's free frames, where a rescue would keep it.
 - An endangered frame that the budget can't cover stays in service. Its page is listed as `at_risk`,
   and once it's free, it's handed out only when no sound frame is.
+- An outcome's `at_risk` is only about that report's cell or line. `pages_at_risk()` names every page
+  in a faulty frame, even one that was mapped or reloaded there later.
+- A page at risk is only moved by a rescue or a new diagnosis, and not because a frame is freed or the
+  budget is raised.
+- A raise that's both a bad number and too much for the available frames is refused as a bad number.
 - If a move finds that a page is unreadable, that page is reloaded or lost, as after an uncorrectable
   error. So a corrected error's outcome can name harmed tasks.
 - A page that was never written has a clean copy, which is zeros.
 - If a damaged clean page has no frame to go to, or the store fails, it waits. Each touch tries the
   reload again, and fails with `out_of_memory` or `load_failed` until it works. `map` leaves a free
-  frame for each page that waits, so `available_frames()` doesn't count those.
+  frame for each page that waits, so `available_frames()` doesn't count those. No page is evicted to
+  make room, and the owners of a page that waits aren't listed as harmed.
 - If `Machine.save` finds damage, it saves the reloaded page or faults as a read would. `Layer.save`
   fails with `save_failed`, and can be tried again once the error has been reported.
 - A lost page can't be shared or saved. Its number can be mapped again once every owner has unmapped it.
@@ -60,5 +60,8 @@
   copy, but a later `map` with `:stored` gets whatever the store supplies.
 - A `Machine` keeps every outcome until `take_outcomes` is called.
 - A report is about whichever page has that frame when it reaches the layer. A `Machine` hands over any
-  queued reports before it maps, reads, writes or saves, but `machine.layer`'s own calls don't.
+  queued reports before it maps, reads, writes, saves or rescues, even if it then refuses the call, but
+  `machine.layer`'s own calls don't.
+- What the reports before and after a `Machine.rescue` did is in `take_outcomes()`, and not in the
+  rescue's lists. The errors that its copying turns up count as evidence, as any others do.
 - A report with an address outside the memory is refused, and changes nothing.
