@@ -19,7 +19,7 @@ pub type Frames {
   pub readonly budget: Size,
   pub readonly retired_count: Size = 0,
 }
-  claim @entries.size <= 1 << 32
+  claim @budget <= @entries.size <= 1 << 32
   claim @retired_count == @entries.count(entry => entry.use is :retired)
 
   claim @sound.size + @suspect.size == @entries.count(entry => entry.use is :free(_))
@@ -112,6 +112,12 @@ pub fn Frames.holder(self, frame: Frame) -> Page? {
 }
 
 pub fn Frames.budget_left(self) -> Size { max(@budget - @retired_count, 0) }
+
+pub fn Frames.raise_budget(edit self, extra: Size) {
+  require extra <= @entries.size - @budget
+
+  @budget += extra
+}
 
 // How many frames can be handed out. One is held back for each that the budget may yet retire, so
 // that a page has somewhere to go even when the memory is full.

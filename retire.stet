@@ -39,6 +39,18 @@ BadSetting is Shown {
   }
 }
 
+// Why the budget wasn't raised.
+pub type BadRaise = out_of_range | too_few_frames
+
+BadRaise is Shown {
+  fn text(self) -> Text {
+    match self {
+      :out_of_range => "a raise can't be negative, or take the budget above the number of frames"
+      :too_few_frames => "too few frames are available to hold back"
+    }
+  }
+}
+
 // Why a task's request was refused.
 pub type Fault =
   | no_such_page
@@ -123,7 +135,7 @@ pub type Layer {
   // also one for each page that's waiting.
   claim @frames.available() >= if @frames.budget_left() > 0 { @waiting_count } else { 0 }
 
-  claim every method { @frames.budget == old @frames.budget }
+  claim every method except [raise_budget] { @frames.budget == old @frames.budget }
 
   // Only a report retires a frame or counts as evidence.
   claim every pub method except [report] {
@@ -203,6 +215,31 @@ pub fn Layer.budget_left(self) -> Size {
   claim result == max(@frames.budget - @retired_count(), 0)
 
   @frames.budget_left()
+}
+
+// Lets the layer retire `extra` more frames. Any that were retired past the old budget count
+// against the new one, and what's then left is held back.
+pub fn Layer.raise_budget(edit self, extra: Int) fails BadRaise {
+  spec raised = old @frames.budget + extra
+  spec gained = max(raised - old @retired_count(), 0) - old @budget_left()
+
+  claim if extra < 0 or raised > @geometry.frame_count() {
+    fails :out_of_range
+  } else if gained > old @available_frames() {
+    fails :too_few_frames
+  } else {
+    succeeds
+      and @frames.budget == raised
+      and @available_frames() == old @available_frames() - gained
+  }
+
+  claim @changes_only(old self, none)
+  claim if fails { identical(self, old self) }
+
+  if not 0 <= extra <= @geometry.frame_count() - @frames.budget { fail :out_of_range }
+  left = max(@frames.budget + extra - @retired_count(), 0)
+  if left - @budget_left() > @available_frames() { fail :too_few_frames }
+  @frames.raise_budget(extra)
 }
 
 pub fn Layer.retired_count(self) -> Size { @frames.retired_count }

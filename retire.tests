@@ -325,3 +325,34 @@ test "a condemned line's reports don't push other evidence out" {
   for row in 0..256 { _ = tell(edit machine, row * 256 + 64, :corrected) }
   expect tell(edit machine, 0, :corrected).diagnosis == :cell
 }
+
+test "a raise holds more frames back, and the next report can spend it" {
+  var machine = filled(budget: 0, count: 8)
+  expect tell_corrected(edit machine, [0, 8, 16]).at_risk.size == 4
+  machine.layer.raise_budget(3)
+  expect machine.layer.budget_left() == 3 and machine.layer.available_frames() == 21
+  expect machine.layer.retired_count() == 0 and machine.layer.frame_of(0) == Frame(0)
+  expect tell_corrected(edit machine, [256, 264, 272]).retired == [Frame(4), 5, 6]
+}
+
+test "a raise is refused for a bad number or for want of frames, and changes nothing" {
+  var machine = filled(budget: 2, count: 8)
+  extra = each(Int.min_value(), -1, 31, Int.max_value())
+  expect machine.layer.raise_budget(extra) fails :out_of_range
+  expect machine.layer.raise_budget(each(23, 30)) fails :too_few_frames
+  expect machine.layer.budget_left() == 2 and machine.layer.available_frames() == 22
+
+  machine.layer.raise_budget(22)
+  machine.layer.raise_budget(0)
+  expect machine.layer.budget_left() == 24 and machine.layer.available_frames() == 0
+}
+
+test "a raise first covers frames retired past the budget, and leaves waiting pages theirs" {
+  var machine = filled(budget: 0, count: 32)
+  machine.save(1, 0)
+  expect tell(edit machine, 0, :uncorrectable).waiting == [Page(0)]
+  machine.layer.unmap(1, 31)
+  expect machine.layer.raise_budget(2) fails :too_few_frames
+  machine.layer.raise_budget(1)
+  expect machine.layer.budget_left() == 0 and machine.read(1, 0) == 100
+}
