@@ -1,5 +1,7 @@
-// Keeps track of which frames are free, in use or retired. Every operation takes constant time.
+// Keeps track of which frames are free, in use or retired. Every operation on one frame takes
+// constant time.
 
+import bitset { BitSet }
 import ./geometry { Frame }
 import ./memory { Page }
 
@@ -18,6 +20,9 @@ pub type Frames {
   suspect: List<Frame> = [],
   pub readonly budget: Size,
   pub readonly retired_count: Size = 0,
+  // The faulty frames that hold a page.
+  pub readonly at_risk: BitSet = BitSet(),
+  pub readonly at_risk_count: Size = 0,
 }
   claim @budget <= @entries.size <= 1 << 32
   claim @retired_count == @entries.count(entry => entry.use is :retired)
@@ -40,6 +45,13 @@ pub type Frames {
       }
     }
   }
+
+  claim every n: Int {
+    @at_risk.has(n) == (0 <= n < @entries.size and @entries[n].is_at_risk())
+  }
+  claim @at_risk_count == @entries.count(entry => entry.is_at_risk())
+
+fn Entry.is_at_risk(self) -> Bool { @use is :held(_) and @health is not :sound }
 
 spec fn is_listed(entry: Entry, position: Int, is_sound: Bool) -> Bool {
   entry.use is :free(i) and i == position and (entry.health is :sound) == is_sound
@@ -141,6 +153,7 @@ pub fn Frames.allocate(edit self, page: Page) -> Frame? {
   if @available() <= 0 { return none }
   frame = @sound.pop() else @suspect.pop() else never
   @entries[Int(frame)].use = :held(page)
+  if @entries[Int(frame)].is_at_risk() and @at_risk.add(Int(frame)) { @at_risk_count += 1 }
   frame
 }
 
@@ -177,6 +190,7 @@ pub fn Frames.release(edit self, frame: Frame) {
   claim @is_free(frame) and @has_same_health(old self)
   claim @differs_only_at(old self, frame) and @retired_count == old @retired_count
 
+  if @at_risk.remove(Int(frame)) { @at_risk_count -= 1 }
   edit entry = @entries[Int(frame)]
   edit list = if entry.health is :sound { @sound } else { @suspect }
   entry.use = :free(u32(list.size))
@@ -199,6 +213,7 @@ pub fn Frames.mark(edit self, frame: Frame, health: Health) {
   if Int(health) <= Int(was) { return }
 
   @entries[Int(frame)].health = health
+  if use is :held(_) and @at_risk.add(Int(frame)) { @at_risk_count += 1 }
   if was is :sound and use is :free(position) {
     unlist(edit @sound, edit @entries, position)
     @entries[Int(frame)].use = :free(u32(@suspect.size))
@@ -219,6 +234,7 @@ pub fn Frames.retire(edit self, frame: Frame) {
     unlist(edit list, edit @entries, position)
   }
 
+  if @at_risk.remove(Int(frame)) { @at_risk_count -= 1 }
   @entries[Int(frame)].use = :retired
   @retired_count += 1
 }

@@ -42,6 +42,9 @@ test "it agrees with a plain record of each frame" (budget: Few, steps: List<Ste
     }
 
     expect frames.retired_count == retired.size
+    at_risk = held.keys().filter(f => frames.health(f) != :sound).sorted()
+    expect frames.at_risk.list().map(n => Frame(u32(n))) == at_risk
+    expect frames.at_risk_count == at_risk.size
     for n in 0..8 {
       frame = Frame(u32(n))
       expect frames.is_retired(frame) == retired.has(frame)

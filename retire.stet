@@ -7,7 +7,7 @@ pub module
 // is proved. `must not panic` would ask the same of the caller's Memory.
 must only panic explicitly
 
-part proofs/steps
+part rescue, proofs/steps
 
 import ./contents { Contents, Data }
 import ./frames { Frames }

@@ -1,0 +1,57 @@
+// Finds the pages that reports have left in faulty frames.
+
+part of retire
+
+pub data PageAtRisk { page: Page, frame: Frame, owners: List<Task>, has_clean_copy: Bool }
+
+// Lists every page whose frame has a bad cell or is on a condemned line. Those with no clean copy
+// come first, and each group is in order of frame.
+pub fn Layer.pages_at_risk(self) -> List<PageAtRisk> {
+  claim every risk in result { @is_at_risk(risk.page) and @is_described_by(risk) }
+  claim every page: Page {
+    if @is_at_risk(page) {
+      any risk in result { risk.page == page }
+    }
+  }
+
+  claim every i in 1..result.size { @is_rescued_before(result[i - 1].frame, result[i].frame) }
+
+  var only_copies = List<PageAtRisk>(), clean = List<PageAtRisk>()
+  for n in @frames.at_risk.list() {
+    risk = @page_at_risk(Frame(u32(n)))
+    if risk.has_clean_copy { clean.push(risk) } else { only_copies.push(risk) }
+  }
+
+  only_copies + clean
+}
+
+fn Layer.page_at_risk(self, frame: Frame) -> PageAtRisk {
+  proved require @frames.at_risk.has(Int(frame))
+
+  claim result.frame == frame and @is_at_risk(result.page) and @is_described_by(result)
+
+  page = @frames.holder(frame) else never
+  var owners = @pages[Int(page)].owners.list()
+  owners.sort()
+  PageAtRisk { page, frame, owners, has_clean_copy: @stake(frame) is :clean_page }
+}
+
+// The claims above are written in terms of these definitions, which are never compiled.
+
+pub spec fn Layer.is_at_risk(self, page: Page) -> Bool {
+  @frame_of(page) is some(frame) and not @frames.is_sound(frame)
+}
+
+spec fn Layer.is_described_by(self, risk: PageAtRisk) -> Bool {
+  @frame_of(risk.page) == risk.frame
+    and risk.has_clean_copy == (@clean_copy(risk.page) is not none)
+    and every task: Task { risk.owners.has(task) == @owns(task, risk.page) }
+}
+
+spec fn Layer.is_rescued_before(self, frame: Frame, other: Frame) -> Bool {
+  if @stake(frame) == @stake(other) {
+    Int(frame) < Int(other)
+  } else {
+    @stake(frame) is :only_copy or @stake(other) is :nothing
+  }
+}
