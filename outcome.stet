@@ -36,10 +36,7 @@ pub fn Outcome.harmed(self) -> List<Task> {
     result.has(task) == any loss in @lost { loss.owners.has(task) }
   }
 
-  var tasks = @lost.flat_map(loss => copy loss.owners)
-  tasks.sort()
-  tasks.dedup()
-  tasks
+  owners_of(@lost)
 }
 
 // The first line gives the error and its diagnosis. Each of the others says one thing that was
@@ -53,20 +50,44 @@ Outcome is Shown {
       :known_line => "its frame is on a line that's known to be failing"
     }
 
-    var out = "{@severity.name} error at {@cell}: {finding}"
-    for move in @moved { out.add("\n  moved {move}") }
-    for move in @reloaded { out.add("\n  reloaded {move}") }
-    for page in @waiting { out.add("\n  page {page} is waiting to be reloaded") }
-    for page in @at_risk { out.add("\n  page {page} is still at risk") }
-    for loss in @lost { out.add("\n  lost page {loss.page}") }
-    if not @retired.is_empty() { out.add("\n  retired frames: {listed(@retired.sorted())}") }
-    if not @lost.is_empty() { out.add("\n  harmed tasks: {listed(@harmed())}") }
-    out
+    "{@severity.name} error at {@cell}: {finding}{@actions().lines(@at_risk)}"
   }
+}
+
+// What the layer has done so far in one call. The lists are as in an Outcome.
+internal data Actions {
+  retired: List<Frame> = [],
+  moved: List<Move> = [],
+  reloaded: List<Move> = [],
+  waiting: List<Page> = [],
+  lost: List<Loss> = [],
+}
+
+internal fn Outcome.actions(self) -> Actions {
+  Actions { retired: @retired, moved: @moved, reloaded: @reloaded, waiting: @waiting, lost: @lost }
+}
+
+fn Actions.lines(self, at_risk: [Page]) -> Text {
+  var out = ""
+  for move in @moved { out.add("\n  moved {move}") }
+  for move in @reloaded { out.add("\n  reloaded {move}") }
+  for page in @waiting { out.add("\n  page {page} is waiting to be reloaded") }
+  for page in at_risk { out.add("\n  page {page} is still at risk") }
+  for loss in @lost { out.add("\n  lost page {loss.page}") }
+  if not @retired.is_empty() { out.add("\n  retired frames: {listed(@retired.sorted())}") }
+  if not @lost.is_empty() { out.add("\n  harmed tasks: {listed(owners_of(@lost))}") }
+  out
 }
 
 Move is Shown {
   fn text(self) -> Text { "page {@page} from frame {@from} to frame {@to}" }
+}
+
+fn owners_of(lost: [Loss]) -> List<Task> {
+  var tasks = lost.flat_map(loss => copy loss.owners)
+  tasks.sort()
+  tasks.dedup()
+  tasks
 }
 
 fn listed<T: Shown>(items: [T]) -> Text { items.map(item => "{item}").join(", ") }

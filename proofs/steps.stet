@@ -2,19 +2,16 @@
 
 part of retire
 
-// What each step guarantees, of the layer and the outcome that it adds to.
-spec fn Layer.follows(self, before: Layer, outcome: Outcome, earlier: Outcome) -> Bool {
+// What each step guarantees, of the layer and the actions that it adds to.
+spec fn Layer.follows(self, before: Layer, done: Actions, earlier: Actions) -> Bool {
   @keeps(before)
     and identical(@history, before.history)
     and identical(@latest, before.latest)
     and @frames.has_same_health(before.frames)
-    and @accounts_for(before, outcome, earlier)
-    and outcome.cell == earlier.cell
-    and outcome.severity == earlier.severity
-    and outcome.diagnosis == earlier.diagnosis
-    and outcome.moved.starts_with(earlier.moved)
-    and outcome.reloaded.starts_with(earlier.reloaded)
-    and if before.lists_owners(earlier.lost) { @lists_owners(outcome.lost) }
+    and @accounts_for(before, done, earlier)
+    and done.moved.starts_with(earlier.moved)
+    and done.reloaded.starts_with(earlier.reloaded)
+    and if before.lists_owners(earlier.lost) { @lists_owners(done.lost) }
 }
 
 // Pages only leave frames that aren't sound, and only for ones that are. So no page moves twice.
@@ -39,18 +36,12 @@ spec fn Layer.keeps_stakes(self, before: Layer) -> Bool {
   }
 }
 
-spec fn unreadable_frame(outcome: Outcome, reported: Frame) -> Frame? {
-  if outcome.severity is :uncorrectable { reported } else { none }
+spec fn unreadable_frame(severity: Severity, reported: Frame) -> Frame? {
+  if severity is :uncorrectable { reported } else { none }
 }
 
 spec fn Layer.are_suspect(self, frames: [Frame]) -> Bool {
   every frame in frames { Int(frame) < @frames.count() and not @frames.is_sound(frame) }
-}
-
-spec fn Layer.lists_at_risk(self, outcome: Outcome, endangered: [Frame]) -> Bool {
-  every page: Page {
-    outcome.at_risk.has(page) == (@frame_of(page) is some(frame) and endangered.has(frame))
-  }
 }
 
 spec fn Layer.has_written_off(self, before: Layer, frame: Frame) -> Bool {
@@ -62,13 +53,13 @@ spec fn Layer.has_written_off(self, before: Layer, frame: Frame) -> Bool {
 spec fn Layer.copies_what_it_can(
   self,
   before: Layer,
-  outcome: Outcome,
-  earlier: Outcome,
+  done: Actions,
+  earlier: Actions,
   unreadable: Frame?,
 ) -> Bool {
-  were_copied(outcome.moved, earlier.moved) and every page: Page {
+  were_copied(done.moved, earlier.moved) and every page: Page {
     if before.frame_of(page) is some(from) and @is_retired(from) {
-      is_moved(outcome, page) or unreadable == from or Memory.transfer(from) returned false
+      is_moved(done.moved, page) or unreadable == from or Memory.transfer(from) returned false
     }
   }
 }
@@ -110,9 +101,9 @@ proof fn steps_add_up(
   a: Layer,
   b: Layer,
   c: Layer,
-  first: Outcome,
-  second: Outcome,
-  third: Outcome,
+  first: Actions,
+  second: Actions,
+  third: Actions,
 ) {
   require b.follows(a, second, first), c.follows(b, third, second), disturbs_no_page_twice(a, b, c)
 
