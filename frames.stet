@@ -20,7 +20,8 @@ pub type Frames {
   suspect: List<Frame> = [],
   pub readonly budget: Size,
   pub readonly retired_count: Size = 0,
-  // The faulty frames that hold a page.
+  // The faulty frames that aren't retired, and those of them that hold a page.
+  pub readonly faulty: BitSet = BitSet(),
   pub readonly at_risk: BitSet = BitSet(),
   pub readonly at_risk_count: Size = 0,
 }
@@ -47,10 +48,14 @@ pub type Frames {
   }
 
   claim every n: Int {
+    @faulty.has(n) == (0 <= n < @entries.size and @entries[n].is_faulty())
+  }
+  claim every n: Int {
     @at_risk.has(n) == (0 <= n < @entries.size and @entries[n].is_at_risk())
   }
   claim @at_risk_count == @entries.count(entry => entry.is_at_risk())
 
+fn Entry.is_faulty(self) -> Bool { @use is not :retired and @health is not :sound }
 fn Entry.is_at_risk(self) -> Bool { @use is :held(_) and @health is not :sound }
 
 spec fn is_listed(entry: Entry, position: Int, is_sound: Bool) -> Bool {
@@ -157,6 +162,12 @@ pub fn Frames.allocate(edit self, page: Page) -> Frame? {
   frame
 }
 
+pub fn Frames.has_faulty_spare(self) -> Bool {
+  claim result == any frame: Frame { @is_free(frame) and not @is_sound(frame) }
+
+  not @suspect.is_empty()
+}
+
 // Returns the frame that `take_sound_spare` would take.
 pub fn Frames.sound_spare(self) -> Frame? {
   claim if result is some(frame) {
@@ -168,8 +179,8 @@ pub fn Frames.sound_spare(self) -> Frame? {
   @sound.last()
 }
 
-// Gives a page a sound frame, even one that's held back. The caller then retires the page's old
-// one.
+// Gives a page a sound frame, even one that's held back. The caller then retires or releases the
+// page's old one.
 pub fn Frames.take_sound_spare(edit self, page: Page) {
   require not @sound.is_empty()
 
@@ -213,6 +224,7 @@ pub fn Frames.mark(edit self, frame: Frame, health: Health) {
   if Int(health) <= Int(was) { return }
 
   @entries[Int(frame)].health = health
+  if use is not :retired { @faulty.add(Int(frame)) }
   if use is :held(_) and @at_risk.add(Int(frame)) { @at_risk_count += 1 }
   if was is :sound and use is :free(position) {
     unlist(edit @sound, edit @entries, position)
@@ -235,6 +247,7 @@ pub fn Frames.retire(edit self, frame: Frame) {
   }
 
   if @at_risk.remove(Int(frame)) { @at_risk_count -= 1 }
+  @faulty.remove(Int(frame))
   @entries[Int(frame)].use = :retired
   @retired_count += 1
 }

@@ -49,6 +49,7 @@ test "it agrees with a plain record of each frame" (budget: Few, steps: List<Ste
       frame = Frame(u32(n))
       expect frames.is_retired(frame) == retired.has(frame)
         and frames.holder(frame) == held.get(frame)
+      expect frames.faulty.has(n) == (frames.health(frame) != :sound and not retired.has(frame))
       expect frames.health(frame) == (Health.all.last_where(h => marks.has((frame, h))) else :sound)
     }
   }

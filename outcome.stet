@@ -1,4 +1,4 @@
-// What the layer made of one error report, and what it did.
+// What the layer made of one error report, and what it did then or in a rescue.
 
 pub module
 
@@ -54,6 +54,32 @@ Outcome is Shown {
   }
 }
 
+// What one rescue did. The lists are as in an Outcome.
+pub data Rescue {
+  retired: List<Frame> = [],
+  moved: List<Move> = [],
+  reloaded: List<Move> = [],
+  waiting: List<Page> = [],
+  lost: List<Loss> = [],
+  // How many pages are still in faulty frames, in the whole memory.
+  still_at_risk: Size,
+}
+
+// Returns the owners of the pages that were lost, each once and in order.
+pub fn Rescue.harmed(self) -> List<Task> {
+  claim every task: Task {
+    result.has(task) == any loss in @lost { loss.owners.has(task) }
+  }
+
+  owners_of(@lost)
+}
+
+Rescue is Shown {
+  fn text(self) -> Text {
+    "rescue: {@still_at_risk} still at risk{@actions().lines([])}"
+  }
+}
+
 // What the layer has done so far in one call. The lists are as in an Outcome.
 internal data Actions {
   retired: List<Frame> = [],
@@ -64,6 +90,10 @@ internal data Actions {
 }
 
 internal fn Outcome.actions(self) -> Actions {
+  Actions { retired: @retired, moved: @moved, reloaded: @reloaded, waiting: @waiting, lost: @lost }
+}
+
+internal fn Rescue.actions(self) -> Actions {
   Actions { retired: @retired, moved: @moved, reloaded: @reloaded, waiting: @waiting, lost: @lost }
 }
 

@@ -52,3 +52,118 @@ test "a page that's mapped or reloaded into a faulty frame is listed" {
   machine.scrub(0)
   expect machine.at_risk() == [Page(0), 254]
 }
+
+// Calls the layer directly, so that no reports are delivered.
+fn rescue(edit machine: Machine, limit: Int) -> Rescue {
+  with Memory = edit machine.dram { machine.layer.rescue(limit) }
+}
+
+fn pages_of(moves: [Move]) -> List<Page> { moves.map(move => move.page) }
+
+test "pages are rescued with no budget, and a raise then retires their frames, lowest first" {
+  var machine = mapped(budget: 1, count: 4)
+  for page in [Page(1), 3] { machine.write(1, page, 0, 42) }
+  expect machine.layer.available_frames() == 251
+  machine.fail_row(0)
+  expect machine.layer.is_retired(0) and machine.layer.frame_of(0) == Frame(4)
+  machine.fail_row(1)
+  expect machine.at_risk() == [Page(1), 3, 2] and machine.layer.available_frames() == 251
+
+  expect rescue(edit machine, each(-1, Int.min_value())) fails NegativeLimit { .. }
+  expect rescue(edit machine, 0) == Rescue { still_at_risk: 3 }
+  first = rescue(edit machine, 2)
+  expect pages_of(first.moved) == [Page(1), 3] and first.retired.is_empty()
+  expect first.still_at_risk == 1 and machine.layer.available_frames() == 251
+  second = rescue(edit machine, 2)
+  expect pages_of(second.moved) == [Page(2)] and second.retired.is_empty()
+  expect second.still_at_risk == 0 and machine.layer.available_frames() == 251
+
+  machine.layer.raise_budget(2)
+  expect machine.layer.available_frames() == 249 and machine.layer.retired_count() == 1
+  expect rescue(edit machine, 1) == Rescue { retired: [1], still_at_risk: 0 }
+  expect rescue(edit machine, 10) == Rescue { retired: [2], still_at_risk: 0 }
+  expect not machine.layer.is_retired(3) and machine.layer.available_frames() == 249
+}
+
+test "a rescue needs a sound frame, and the frame that it frees stays faulty" {
+  var machine = mapped(budget: 0, count: 256)
+  for n in 0..256 { machine.write(1, Page(u32(n)), 0, 42) }
+  machine.fail_row(0)
+  expect rescue(edit machine, each(10, Int.max_value())) == Rescue { still_at_risk: 2 }
+
+  machine.layer.unmap(1, 9)
+  rescued = rescue(edit machine, 10)
+  expect "{rescued}" == "rescue: 1 still at risk\n  moved page 0 from frame 0 to frame 9"
+  machine.map(2, 9)
+  expect machine.layer.pages_at_risk() == [
+    PageAtRisk { page: 1, frame: 1, owners: [1], has_clean_copy: false },
+    PageAtRisk { page: 9, frame: 0, owners: [2], has_clean_copy: true },
+  ]
+
+  expect machine.layer.raise_budget(1) fails :too_few_frames
+  for extra in [-1, 257] { expect machine.layer.raise_budget(extra) fails :out_of_range }
+  machine.layer.raise_budget(0)
+}
+
+test "a rescue retires unreadable frames past the budget, and they count against a raise" {
+  var machine = mapped(budget: 0, count: 2)
+  machine.write(1, 0, 0, 42)
+  machine.layer.share(1, 0, 2)
+  machine.fail_row(0)
+  for address in [0, 4096] { machine.dram.flip(address, :uncorrectable) }
+
+  rescued = rescue(edit machine, each(2, 10))
+  expect "{rescued}" == """
+    rescue: 0 still at risk
+      reloaded page 1 from frame 1 to frame 2
+      lost page 0
+      retired frames: 0, 1
+      harmed tasks: 1, 2
+    """
+  expect rescued.harmed() == [Task(1), 2] and machine.layer.available_frames() == 253
+  machine.layer.raise_budget(3)
+  expect machine.layer.budget_left() == 1 and machine.layer.available_frames() == 252
+}
+
+test "an unreadable page waits if the store is down, and that's one step" {
+  var machine = mapped(budget: 0, count: 2)
+  machine.write(1, 0, 0, 42)
+  machine.save(1, 0)
+  machine.fail_row(0)
+  machine.dram.flip(0, :uncorrectable)
+  machine.dram.is_store_down = true
+  expect rescue(edit machine, 1) == Rescue { retired: [0], waiting: [0], still_at_risk: 1 }
+  machine.dram.is_store_down = false
+  expect machine.read(1, 0) == 42
+}
+
+test "a page that's written while it's at risk goes first, and gets the budget" {
+  var machine = mapped(budget: 0, count: 4)
+  machine.fail_row(0)
+  expect machine.at_risk() == [Page(0), 1]
+  machine.write(1, 1, 0, 42)
+  expect machine.at_risk() == [Page(1), 0]
+  machine.layer.raise_budget(1)
+  rescued = rescue(edit machine, 10)
+  expect pages_of(rescued.moved) == [Page(1), 0] and rescued.retired == [Frame(1)]
+}
+
+test "a rescue keeps its budget for a page that has nowhere to go yet" {
+  var machine = mapped(budget: 0, count: 255)
+  machine.fail_row(127)
+  expect machine.layer.raise_budget(2) fails :too_few_frames
+  machine.layer.raise_budget(1)
+  expect rescue(edit machine, 10) == Rescue { still_at_risk: 1 }
+  machine.layer.unmap(1, 9)
+  move = Move { page: 254, from: 254, to: 9 }
+  expect rescue(edit machine, 10) == Rescue { moved: [move], retired: [254], still_at_risk: 0 }
+}
+
+test "a rescue uses a frame that's held back" {
+  var machine = mapped(budget: 0, count: 255)
+  machine.fail_row(0)
+  machine.layer.raise_budget(1)
+  expect machine.layer.available_frames() == 0
+  move = Move { page: 0, from: 0, to: 255 }
+  expect rescue(edit machine, 10) == Rescue { moved: [move], retired: [0], still_at_risk: 1 }
+}
