@@ -4,8 +4,8 @@ pub module
 
 import ./geometry { Frame, Geometry }
 import ./memory { Memory, Page }
-import ./outcome { Outcome }
-import ./retire { Access, BadSetting, Fault, Layer, Source, Task, Thresholds }
+import ./outcome { Outcome, Rescue }
+import ./retire { Access, BadSetting, Fault, Layer, NegativeLimit, Source, Task, Thresholds }
 import ./simulated { Dram }
 
 // The layer's calls that need no memory, such as `share` and `unmap`, are made on `layer` itself.
@@ -62,6 +62,16 @@ pub fn Machine.write(edit self, task: Task, page: Page, offset: Int, value: u64)
 pub fn Machine.scrub(edit self, frame: Frame) {
   _ = @dram.scrub(frame)
   @deliver_reports()
+}
+
+// Copying a page can turn up errors that put others at risk, so those are counted too. What their
+// reports did is in `take_outcomes`.
+pub fn Machine.rescue(edit self, limit: Int) -> Rescue fails NegativeLimit {
+  @deliver_reports()
+  var rescue = with Memory = edit @dram { @layer.rescue(limit) }
+  @deliver_reports()
+  rescue.still_at_risk = @layer.at_risk_count()
+  rescue
 }
 
 // Returns the outcome of each report since the last call, oldest first.

@@ -31,6 +31,9 @@ pub fn Layer.pages_at_risk(self) -> List<PageAtRisk> {
   only_copies + clean
 }
 
+// The size of `pages_at_risk()`, without making the list.
+internal fn Layer.at_risk_count(self) -> Size { @frames.at_risk_count }
+
 fn Layer.page_at_risk(self, frame: Frame) -> PageAtRisk {
   proved require @frames.at_risk.has(Int(frame))
 
@@ -55,12 +58,12 @@ pub fn Layer.rescue(edit self, limit: Int) -> Rescue fails NegativeLimit uses Me
   }
 
   Actions { retired, moved, reloaded, waiting, lost } = take done
-  Rescue { retired, moved, reloaded, waiting, lost, still_at_risk: @frames.at_risk_count }
+  Rescue { retired, moved, reloaded, waiting, lost, still_at_risk: @at_risk_count() }
 }
 
 // While a page is at risk, the budget is kept for its frame.
 fn Layer.can_rescue(self) -> Bool {
-  if @frames.at_risk_count > 0 { return @frames.sound_spare() is not none }
+  if @at_risk_count() > 0 { return @frames.sound_spare() is not none }
   @budget_left() > 0 and @frames.has_faulty_spare()
 }
 

@@ -1,4 +1,4 @@
-import ./geometry { Cell, Shape }
+import ./geometry { Cell, Column, Row, Shape }
 import ./machine { Machine }
 
 // There are 256 frames, with row r in frames 2r and 2r + 1. Task 1 has the first `count` pages, and
@@ -166,4 +166,28 @@ test "a rescue uses a frame that's held back" {
   expect machine.layer.available_frames() == 0
   move = Move { page: 0, from: 0, to: 255 }
   expect rescue(edit machine, 10) == Rescue { moved: [move], retired: [0], still_at_risk: 1 }
+}
+
+test "a machine hands over queued reports before and after a rescue" {
+  var machine = mapped(budget: 0, count: 1)
+  machine.write(1, 0, 0, 42)
+  machine.dram.damage(:line(:row(Row { bank: 0, row: 0 })), :corrected)
+  for address in [0, 8, 16] { _ = machine.dram.read(address) }
+  expect machine.rescue(1) == Rescue { moved: [Move { page: 0, from: 0, to: 2 }], still_at_risk: 0 }
+  expect machine.dram.next_report() is none and machine.read(1, 0) == 42
+  expect machine.rescue(-1) fails NegativeLimit { limit: -1 }
+}
+
+test "a machine counts the pages that a rescue's own reports put at risk" {
+  var machine = mapped(budget: 0, count: 3)
+  for _ in 0..2 { machine.err(row: 0, column: 9) }
+  for row in [u32(50), 60] { machine.err(row, column: 0) }
+  machine.dram.damage(:line(:column(Column { bank: 0, column: 0 })), :corrected)
+  expect machine.at_risk() == [Page(0)]
+
+  // Copying page 0 shows a third cell of the column, which is in every even frame.
+  first = machine.rescue(10)
+  expect pages_of(first.moved) == [Page(0)] and first.still_at_risk == 1
+  second = machine.rescue(10)
+  expect pages_of(second.moved) == [Page(2)] and second.still_at_risk == 0
 }
