@@ -5,6 +5,8 @@ import random
 import ./geometry { Cell, Shape }
 import ./memory { Report, Severity }
 import ./model { PlainHistory }
+import ./outcome { Actions }
+import ./retire { BadRaise, PageAtRisk }
 
 const task_count = 4
 
@@ -60,6 +62,7 @@ data Run {
   pages: Map<Page, Owed> = Map(),
   store: Map<Page, List<u64>> = Map(),
   retired: Set<Frame> = Set(),
+  faulty: Set<Frame> = Set(),
 }
 
 fn start(setup: Setup) -> Run {
@@ -89,36 +92,49 @@ fn Run.obstacle(self, page: Page, source: Source?) -> Fault? {
 // Checks that an outcome follows the rules, and updates the record from it.
 fn Run.follow(edit self, outcome: Outcome) {
   retired_before = @retired.size
-  for frame in outcome.retired { expect @retired.add(frame) }
+  @follow_actions(outcome.actions())
   if outcome.severity == :corrected { expect @retired.size <= max(retired_before, @setup.budget) }
   if outcome.diagnosis is not :line(_) { expect outcome.retired.size <= 1 }
+  for move in outcome.moved + outcome.reloaded { expect outcome.retired.has(move.from) }
 
-  for move in outcome.moved + outcome.reloaded {
+  geometry = @machine.dram.geometry
+  address = geometry.encode(outcome.cell) else panic("it's in the memory")
+  if outcome.diagnosis is :cell { @faulty.add(geometry.frame_of(address)) }
+  if outcome.diagnosis is :line(line) { @faulty.extend(geometry.frames_on(line)) }
+  expect outcome.harmed() == @harmed_by(outcome.actions())
+}
+
+fn Run.harmed_by(self, done: Actions) -> List<Task> {
+  var harmed = Set<Task>()
+  for loss in done.lost { harmed.add_all(@pages[loss.page].owners) }
+  harmed.keys().sorted()
+}
+
+fn Run.follow_actions(edit self, done: Actions) {
+  for frame in done.retired { expect @retired.add(frame) }
+  for move in done.moved + done.reloaded {
     edit owed = @pages[move.page]
-    expect outcome.retired.has(move.from) and not @retired.has(move.to)
+    expect not @retired.has(move.to)
     expect owed.frame is none or owed.frame == move.from
     owed.frame = move.to
   }
 
-  for move in outcome.reloaded { expect @pages[move.page].clean_copy is not none }
-  for page in outcome.waiting {
+  for move in done.reloaded { expect @pages[move.page].clean_copy is not none }
+  for page in done.waiting {
     edit owed = @pages[page]
     expect owed.clean_copy is not none
-    if owed.frame is some(frame) { expect outcome.retired.has(frame) }
+    if owed.frame is some(frame) { expect done.retired.has(frame) }
     owed.frame = none
   }
 
-  var harmed = Set<Task>()
-  for loss in outcome.lost {
+  for loss in done.lost {
     edit owed = @pages[loss.page]
     expect owed.clean_copy is none and not owed.is_lost and Set.of(loss.owners) == owed.owners
-    harmed.add_all(owed.owners)
     owed.is_lost = true
     owed.frame = none
   }
 
-  expect outcome.harmed() == harmed.keys().sorted()
-  for page in outcome.waiting { expect @obstacle(page, @pages[page].clean_copy) is not none }
+  for page in done.waiting { expect @obstacle(page, @pages[page].clean_copy) is not none }
 }
 
 // Checks that nothing happened but what the output named.
@@ -381,6 +397,124 @@ test "each report retires just what it should" (seed: u32) {
       expect in_use.has_all(run.retired.difference(gone))
     }
   }
+}
+
+fn Run.pages_at_risk(self) -> List<PageAtRisk> {
+  risks = @pages.filter_map((page, owed) => {
+    frame = try owed.frame
+    if not @faulty.has(frame) { return none }
+    owners = owed.owners.keys().sorted()
+    PageAtRisk { page, frame, owners, has_clean_copy: owed.clean_copy is not none }
+  })
+
+  risks.sorted_by(risk => (risk.has_clean_copy, Int(risk.frame)))
+}
+
+// Returns the free frames that are faulty, or those that aren't, lowest first.
+fn Run.spares(self, are_faulty: Bool) -> List<Frame> {
+  taken = @retired.union(@frames_in_use())
+  List
+    .filled_by(@setup.frame_count(), n => Frame(u32(n)))
+    .filter(frame => not taken.has(frame) and @faulty.has(frame) == are_faulty)
+}
+
+// What a rescue does, apart from which sound frame each page gets.
+data Plan {
+  retired: List<Frame> = [],
+  moved: List<Page> = [],
+  reloaded: List<Page> = [],
+  waiting: List<Page> = [],
+  lost: List<Page> = [],
+}
+
+fn Run.plan_rescue(self, limit: Int) -> Plan {
+  var plan = Plan {}, risks = @pages_at_risk(), dram = copy @machine.dram
+  var sound_spares = @spares(are_faulty: false).size, faulty_spares = @spares(are_faulty: true)
+  for _ in 0..limit {
+    has_budget = @retired.size + plan.retired.size < @setup.budget
+    if risks.is_empty() {
+      faulty_spares.sort()
+      if has_budget and not faulty_spares.is_empty() { plan.retired.push(faulty_spares.remove(0)) }
+      continue
+    }
+
+    if sound_spares == 0 { break }
+    risk = risks.remove(0)
+    is_readable = dram.scrub(risk.frame)
+    edit frames = if has_budget or not is_readable { plan.retired } else { faulty_spares }
+    frames.push(risk.frame)
+
+    if is_readable {
+      plan.moved.push(risk.page)
+      sound_spares -= 1
+    } else if not risk.has_clean_copy {
+      plan.lost.push(risk.page)
+    } else if dram.is_store_down and @pages[risk.page].clean_copy == :stored {
+      plan.waiting.push(risk.page)
+    } else {
+      plan.reloaded.push(risk.page)
+      sound_spares -= 1
+    }
+  }
+
+  plan
+}
+
+fn Run.rescue(edit self, limit: Int) {
+  plan = @plan_rescue(limit)
+  rescue = @machine.rescue(limit)
+  expect plan == Plan {
+    retired: rescue.retired,
+    moved: rescue.moved.map(move => move.page),
+    reloaded: rescue.reloaded.map(move => move.page),
+    waiting: rescue.waiting,
+    lost: rescue.lost.map(loss => loss.page),
+  }
+
+  for move in rescue.moved + rescue.reloaded { expect not @faulty.has(move.to) }
+  expect rescue.harmed() == @harmed_by(rescue.actions())
+  @follow_actions(rescue.actions())
+  @settle()
+  expect rescue.still_at_risk == @pages_at_risk().size and @machine.dram.next_report() is none
+}
+
+fn Run.raise_budget(edit self, extra: Int) {
+  budget = @setup.budget + extra
+  gained = max(budget, @retired.size) - max(@setup.budget, @retired.size)
+  refusal: BadRaise? = if extra < 0 or budget > @setup.frame_count() {
+    :out_of_range
+  } else if gained > @available_frames() {
+    :too_few_frames
+  } else {
+    none
+  }
+
+  var reason: BadRaise? = none
+  @machine.layer.raise_budget(extra) catch e { reason = e }
+  expect reason == refusal
+  if reason is none { @setup.budget = budget }
+  @settle()
+}
+
+test "rescues and raises follow a plain plan, while tasks work and the memory fails" (seed: u32) {
+  var rng = random.new(seed)
+  setup = any_setup(each(Kind.all), edit rng)
+
+  // A short budget leaves more pages at risk.
+  var run = start(Setup { ..setup, budget: setup.budget / 4 })
+  for _ in 0..400 {
+    match rng.below(100) {
+      0..=11 => run.decay(edit rng)
+      12..=14 => run.rescue(rng.below(6))
+      15 | 16 => run.raise_budget(rng.below(7) - 1)
+      else => run.request(edit rng)
+    }
+
+    expect run.machine.layer.pages_at_risk() == run.pages_at_risk()
+  }
+
+  run.check_owners()
+  run.damage_every_page()
 }
 
 type Two = u32 where it < 2
