@@ -2,6 +2,7 @@
 // constant time.
 
 import bitset { BitSet }
+import hint
 import ./geometry { Frame }
 import ./memory { Page }
 
@@ -156,9 +157,14 @@ pub fn Frames.allocate(edit self, page: Page) -> Frame? {
   claim @has_same_health(old self)
 
   if @available() <= 0 { return none }
+  is_faulty = @sound.is_empty()
   frame = @sound.pop() else @suspect.pop() else never
   @entries[Int(frame)].use = :held(page)
-  if @entries[Int(frame)].is_at_risk() and @at_risk.add(Int(frame)) { @at_risk_count += 1 }
+  if is_faulty {
+    add_rarely(edit @at_risk, frame)
+    @at_risk_count += 1
+  }
+
   frame
 }
 
@@ -258,4 +264,10 @@ fn unlist(edit list: List<Frame>, edit entries: [Entry], position: u32) {
 
   _ = list.swap_remove(position)
   if position < list.size { entries[Int(list[position])].use = :free(position) }
+}
+
+// BitSet.add is always inlined, and its code for growing the set would slow every touch and map.
+pub fn add_rarely(edit set: BitSet, frame: Frame) {
+  hint.no_inline()
+  set.add(Int(frame))
 }
