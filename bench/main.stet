@@ -54,7 +54,29 @@ fn main() {
       layer.end_task(0)
       layer.available_frames()
     })
+
+    time_rescues(geometry)
   }
+}
+
+// With no budget, a condemned column leaves all of its pages at risk. Only the last few are
+// written, so those that go first are the farthest to find.
+fn time_rescues(geometry: Geometry) {
+  var layer = Layer(geometry, budget: 0)
+  pages = layer.available_frames() - budget
+  for n in 0..pages {
+    layer.map(owner(n), Page(u32(n)))
+    if n >= pages - 1000 { _ = layer.touch(owner(n), Page(u32(n)), :write) }
+  }
+
+  for row in [100, 200, 300] { _ = corrected(edit layer, geometry, row, 500) }
+  timed("list the pages at risk", 1, _ => layer.pages_at_risk().size)
+  timed("rescue 64 pages, at first", 1, _ => layer.rescue(64).moved.size)
+  timed("rescue 64 pages", 500, _ => layer.rescue(64).moved.size)
+  timed("rescue all the rest", 1, _ => layer.rescue(pages).moved.size)
+  timed("rescue, nothing to do", rounds, _ => layer.rescue(64).moved.size)
+  layer.raise_budget(budget)
+  timed("rescue 64 free frames", 1000, _ => layer.rescue(64).retired.size)
 }
 
 fn owner(page: Int) -> Task { Task(u32(page % 64)) }
