@@ -56,8 +56,8 @@ pub type Frames {
   }
   claim @at_risk_count == @entries.count(entry => entry.is_at_risk())
 
-fn Entry.is_faulty(self) -> Bool { @use is not :retired and @health is not :sound }
-fn Entry.is_at_risk(self) -> Bool { @use is :held(_) and @health is not :sound }
+spec fn Entry.is_faulty(self) -> Bool { @use is not :retired and @health is not :sound }
+spec fn Entry.is_at_risk(self) -> Bool { @use is :held(_) and @health is not :sound }
 
 spec fn is_listed(entry: Entry, position: Int, is_sound: Bool) -> Bool {
   entry.use is :free(i) and i == position and (entry.health is :sound) == is_sound
@@ -224,6 +224,12 @@ pub fn Frames.mark(edit self, frame: Frame, health: Health) {
       was = (old self).health(each)
       @health(each) == if each == frame and Int(health) > Int(was) { health } else { was }
     }
+  }
+
+  claim every n: Int {
+    @at_risk.has(n)
+      == ((old @at_risk).has(n)
+        or (n == Int(frame) and health is not :sound and @holder(frame) is not none))
   }
 
   Entry { use, health: was } = @entries[Int(frame)]

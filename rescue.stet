@@ -22,13 +22,34 @@ pub fn Layer.pages_at_risk(self) -> List<PageAtRisk> {
 
   claim every i in 1..result.size { @is_rescued_before(result[i - 1].frame, result[i].frame) }
 
+  numbers = @frames.at_risk.list()
   var only_copies = List<PageAtRisk>(), clean = List<PageAtRisk>()
-  for n in @frames.at_risk.list() {
+  for i, n in numbers {
+    invariant @is_group(only_copies, false, numbers[..i]) and @is_group(clean, true, numbers[..i])
+    invariant every k in 0..i {
+      (any risk in only_copies { Int(risk.frame) == numbers[k] })
+        or any risk in clean { Int(risk.frame) == numbers[k] }
+    }
+
     risk = @page_at_risk(Frame(u32(n)))
     if risk.has_clean_copy { clean.push(risk) } else { only_copies.push(risk) }
   }
 
-  only_copies + clean
+  prove every page: Page {
+    if @is_at_risk(page) and @frame_of(page) is some(frame) { @frames.at_risk.has(Int(frame)) }
+  }
+
+  risks = only_copies + clean
+  prove every n in numbers {
+    any risk in risks { Int(risk.frame) == n }
+  }
+
+  prove every risk in risks { @frames.holder(risk.frame) == risk.page }
+  prove every risk in risks {
+    @stake(risk.frame) == if risk.has_clean_copy { :clean_page } else { :only_copy }
+  }
+
+  risks
 }
 
 // The size of `pages_at_risk()`, without making the list.
@@ -48,14 +69,51 @@ fn Layer.page_at_risk(self, frame: Frame) -> PageAtRisk {
 // Takes up to `limit` steps, each of which moves the first of `pages_at_risk()` to a sound frame.
 // Once there are none, each retires the lowest faulty frame, while the budget lasts.
 pub fn Layer.rescue(edit self, limit: Int) -> Rescue fails NegativeLimit uses Memory {
+  claim fails == (limit < 0)
+  claim if limit <= 0 { identical(self, old self) }
+  claim @keeps_pages(old self) and @moves_to_sound_frames(old self)
+  claim @keeps_room(old self) and @waits_only_for_store(old self)
+  claim @rescues_in_order(old self) and @retires_what_it_can(old self)
+  claim @keeps_budget_for_pages(old self)
+  claim if succeeds { @harms_only_unreadable(old self, result.actions()) }
+
+  // The result names all that happened, each thing once, and nothing else.
+  claim if succeeds { @accounts_for(old self, result.actions(), Actions {}) }
+  claim if succeeds { @lists_owners(result.lost) and were_copied(result.moved, []) }
+  claim if succeeds { result.still_at_risk == @frames.at_risk_count }
+
+  // It only stops short of its limit if there's nothing more that it can do.
+  claim if succeeds {
+    steps = (old self).steps_in(result.actions())
+    steps == limit or (steps < limit and @is_settled())
+  }
+
   if limit < 0 { fail NegativeLimit { limit } }
 
   var done = Actions {}, search = Search {}
-  for _ in 0..limit {
+  for step in 0..limit {
+    invariant if step == 0 { identical(self, old self) }
+    invariant @adds_to(old self, done, Actions {}) and @moves_to_sound_frames(old self)
+    invariant @keeps_room(old self) and @waits_only_for_store(old self)
+    invariant @rescues_in_order(old self) and @retires_what_it_can(old self)
+    invariant @harms_only_unreadable(old self, done) and were_copied(done.moved, [])
+    invariant (old self).steps_in(done) == step and @has_none_behind(search)
+
     if not @can_rescue() { break }
     frame = @next_to_rescue(edit search)
+    spec between = self
+    spec so_far = done
+    prove not @is_vacated(old self, frame)
     @vacate(frame, edit done)
+    proof {
+      sound_moves_add_up(old self, between, self)
+      actions_add_up(old self, between, self, Actions {}, so_far, done)
+      rescue_steps_add_up(old self, between, self, frame)
+      search_stays_valid(between, self, search)
+    }
   }
+
+  proof pages_come_first(old self, self)
 
   Actions { retired, moved, reloaded, waiting, lost } = take done
   Rescue { retired, moved, reloaded, waiting, lost, still_at_risk: @at_risk_count() }
@@ -63,6 +121,8 @@ pub fn Layer.rescue(edit self, limit: Int) -> Rescue fails NegativeLimit uses Me
 
 // While a page is at risk, the budget is kept for its frame.
 fn Layer.can_rescue(self) -> Bool {
+  claim result != @is_settled()
+
   if @at_risk_count() > 0 { return @frames.sound_spare() is not none }
   @budget_left() > 0 and @frames.has_faulty_spare()
 }
@@ -72,6 +132,10 @@ fn Layer.can_rescue(self) -> Bool {
 data Search { urgent: Int = 0, at_risk: Int = 0, faulty: Int = 0 }
 
 fn Layer.next_to_rescue(self, edit search: Search) -> Frame {
+  proved require not @is_settled() and @has_none_behind(search)
+
+  claim @is_next_to_rescue(result) and @has_none_behind(search)
+
   n = next_in(@urgent, edit search.urgent)
     else next_in(@frames.at_risk, edit search.at_risk)
     else next_in(@frames.faulty, edit search.faulty)
@@ -102,5 +166,82 @@ spec fn Layer.is_rescued_before(self, frame: Frame, other: Frame) -> Bool {
     Int(frame) < Int(other)
   } else {
     @stake(frame) is :only_copy or @stake(other) is :nothing
+  }
+}
+
+spec fn Layer.is_faulty(self, frame: Frame) -> Bool {
+  Int(frame) < @frames.count() and not @frames.is_sound(frame) and not @is_retired(frame)
+}
+
+// Whether a faulty frame has been emptied or retired.
+spec fn Layer.is_vacated(self, before: Layer, frame: Frame) -> Bool {
+  Int(frame) < @frames.count()
+    and before.is_faulty(frame)
+    and (@is_retired(frame) or @frames.holder(frame) != before.frames.holder(frame))
+}
+
+spec fn Layer.rescues_in_order(self, before: Layer) -> Bool {
+  every gone: Frame {
+    every kept: Frame {
+      if @is_vacated(before, gone) and before.is_faulty(kept) and not @is_vacated(before, kept) {
+        before.is_rescued_before(gone, kept)
+      }
+    }
+  }
+}
+
+// A vacated frame is retired, or is free if the budget is spent. No other frame is retired.
+spec fn Layer.retires_what_it_can(self, before: Layer) -> Bool {
+  every frame: Frame {
+    if @is_vacated(before, frame) {
+      @is_retired(frame) or (@frames.is_free(frame) and @budget_left() == 0)
+    } else {
+      @is_retired(frame) == before.is_retired(frame)
+    }
+  }
+}
+
+// No page stays at risk while the budget goes to an empty frame.
+spec fn Layer.keeps_budget_for_pages(self, before: Layer) -> Bool {
+  every page: Page {
+    every frame: Frame {
+      if @is_at_risk(page) and before.frames.is_free(frame) { not @is_retired(frame) }
+    }
+  }
+}
+
+// Unless a frame was unreadable, the budget is kept to, and as many pages can be mapped as before.
+spec fn Layer.keeps_room(self, before: Layer) -> Bool {
+  Memory.transfer returned false
+    or (@is_within_budget(before) and @available_frames() == before.available_frames())
+}
+
+// A page that leaves its frame is moved intact, unless the memory said that it's unreadable. Then
+// the frame is retired, and the page is lost just if it had no clean copy.
+spec fn Layer.harms_only_unreadable(self, before: Layer, done: Actions) -> Bool {
+  every page: Page {
+    if before.frame_of(page) is some(from) and @frame_of(page) != from {
+      (@frame_of(page) is not none and is_moved(done.moved, page))
+        or (Memory.transfer(from) returned false
+          and @is_retired(from)
+          and @is_lost(page) == (before.clean_copy(page) is none))
+    }
+  }
+}
+
+// There's a step for each page, and for each retired frame that was free.
+spec fn Layer.steps_in(self, done: Actions) -> Int {
+  pages_named(done) + done.retired.count(frame => @frames.is_free(frame))
+}
+
+spec fn pages_named(done: Actions) -> Int {
+  done.moved.size + done.reloaded.size + done.waiting.size + done.lost.size
+}
+
+spec fn Layer.is_settled(self) -> Bool {
+  if any page: Page { @is_at_risk(page) } {
+    not @frames.has_sound_spare()
+  } else {
+    @budget_left() == 0 or every frame: Frame { not @is_faulty(frame) }
   }
 }

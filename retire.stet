@@ -11,7 +11,7 @@ part rescue, proofs/steps
 
 import bitset { BitSet }
 import ./contents { Contents, Data }
-import ./frames { Frames, add_rarely }
+import ./frames { Frames, Health, add_rarely }
 import ./geometry { Frame, Geometry }
 import ./history { History }
 import ./memory { Memory, Page, Report, Severity }
@@ -606,22 +606,7 @@ pub fn Layer.report(edit self, report: Report) -> Outcome fails OutsideMemory us
 
   spec found = Outcome { cell, severity, diagnosis }
   prove every each: Frame { endangered.has(each) == @is_endangered(each, found) }
-  spec unmarked = @frames
-  for i, each in endangered {
-    invariant every other: Frame {
-      @frames.is_sound(other) == (unmarked.is_sound(other) and not endangered[..i].has(other))
-        and @frames.is_condemned(other)
-          == (unmarked.is_condemned(other)
-            or (diagnosis is :line(_) and endangered[..i].has(other)))
-    }
-
-    invariant @frames.differs_only_at(unmarked, none)
-      and @frames.retired_count == unmarked.retired_count
-      and @frames.available() == unmarked.available()
-
-    if @stake(each) is :only_copy { @urgent.add(Int(each)) }
-    @frames.mark(each, if diagnosis is :cell { :bad_cell } else { :bad_line })
-  }
+  @mark(endangered, if diagnosis is :cell { :bad_cell } else { :bad_line })
 
   var done = Actions {}
   prove endangered.is_empty() or endangered.has(frame)
@@ -631,6 +616,7 @@ pub fn Layer.report(edit self, report: Report) -> Outcome fails OutsideMemory us
 
   prove every each in endangered { @stake(each) == (old self).stake(each) }
   @respond(frame, severity, endangered, edit done)
+  prove @lists_retired(old self, done.retired, [])
   Actions { retired, moved, reloaded, waiting, lost } = take done
   at_risk = @pages_in(endangered)
   outcome = Outcome { cell, severity, diagnosis, retired, moved, at_risk, reloaded, waiting, lost }
@@ -651,6 +637,24 @@ pub fn Layer.report(edit self, report: Report) -> Outcome fails OutsideMemory us
   }
 
   outcome
+}
+
+// Records a fault in each of these frames.
+fn Layer.mark(edit self, endangered: [Frame], health: Health) {
+  proved require health is not :sound and every frame in endangered { Int(frame) < @frames.count() }
+
+  claim @has_marked(old self, endangered, health)
+
+  for i, frame in endangered {
+    invariant @has_marked(old self, endangered[..i], health)
+    invariant every n: Int {
+      @urgent.has(n) == (@frames.at_risk.has(n) and (old self).holds_only_copy(Frame(u32(n))))
+    }
+
+    prove (@stake(frame) is :only_copy) == (old self).holds_only_copy(frame)
+    if @stake(frame) is :only_copy { @urgent.add(Int(frame)) }
+    @frames.mark(frame, health)
+  }
 }
 
 fn Layer.pages_in(self, frames: [Frame]) -> List<Page> {
@@ -793,11 +797,13 @@ fn Layer.vacate(edit self, frame: Frame, edit done: Actions) {
   proved require @are_suspect([frame])
 
   claim if old @budget_left() > 0 {
-    @follows(old self, done, old done) and @keeps_stakes(old self)
+    @follows(old self, done, old done) and @keeps_stakes(old self) and @is_within_budget(old self)
   }
 
-  claim @moves_to_sound_frames(old self)
-  claim @is_within_budget(old self) and @retired_only(old self, [frame])
+  claim @adds_to(old self, done, old done) and @moves_to_sound_frames(old self)
+  claim @retired_only(old self, [frame]) and @vacates_only(old self, frame)
+  claim @keeps_room(old self) and @harms_only_unreadable(old self, done)
+  claim if (old self).can_vacate(frame) { @has_stepped(old self, frame, done, old done) }
   claim @waits_only_for_store(old self)
   claim @is_dealt_with(frame) and @retired_count() >= old @retired_count()
   claim @copies_what_it_can(old self, done, old done, none)
@@ -835,6 +841,8 @@ fn Layer.write_off(edit self, frame: Frame, edit done: Actions) {
   claim @has_written_off(old self, frame) and @retired_only(old self, [frame])
   claim @changes_only(old self, (old @frames).holder(frame))
   claim @retired_count() == old @retired_count() + 1 and done.moved == old done.moved
+  claim done.retired == old done.retired + [frame]
+  claim pages_named(done) == pages_named(old done) + Int(not (old @frames).is_free(frame))
   claim if (old @frames).has_sound_spare() {
     @new_frames_are_sound(old self) and @keeps_stakes(old self)
   } else {
@@ -965,9 +973,16 @@ spec fn Layer.is_given_up(self, before: Layer, task: Task, page: Page) -> Bool {
     }
 }
 
-// What handling an error leaves alone. No page changes owners, or gains or loses a clean copy, and
-// a page is only disturbed if its frame is retired. So none comes back once it's lost.
+// What handling an error leaves alone. A page is only disturbed if its frame is retired.
 spec fn Layer.keeps(self, before: Layer) -> Bool {
+  @keeps_pages(before) and every page: Page {
+    if before.frame_of(page) is some(from) and @frame_of(page) != from { @is_retired(from) }
+  }
+}
+
+// No page changes owners, or gains or loses a clean copy, and a page is only disturbed by leaving
+// its frame. So none comes back once it's lost.
+spec fn Layer.keeps_pages(self, before: Layer) -> Bool {
   identical(@geometry, before.geometry)
     and @frames.budget == before.frames.budget
     and @pages.size == before.pages.size
@@ -979,7 +994,7 @@ spec fn Layer.keeps(self, before: Layer) -> Bool {
         identical(@pages[Int(page)].owners, before.pages[Int(page)].owners)
           and @clean_copy(page) == before.clean_copy(page)
           and (@is_unchanged(before, page)
-            or (before.frame_of(page) is some(from) and @is_retired(from)))
+            or (before.frame_of(page) is some(from) and @frame_of(page) != from))
       }
     }
 }
@@ -1084,7 +1099,7 @@ spec fn Layer.lists_each_page_once(self, before: Layer, done: Actions, earlier: 
 spec fn Layer.has_made(self, before: Layer, move: Move) -> Bool {
   before.frame_of(move.page) == move.from
     and @frame_of(move.page) == move.to
-    and @is_retired(move.from)
+    and move.from != move.to
 }
 
 spec fn times_named(done: Actions, page: Page) -> Int {
