@@ -2,7 +2,8 @@
 A memory layer for computers that can't be restarted for every memory fault. It decodes each error
 report into a bank, row and column, works out whether one cell or a whole line is failing, and moves
 the endangered pages within a retirement budget. After an uncorrectable error, a page is reloaded if
-it has a clean copy, and otherwise each of its owners faults on touching it.
+it has a clean copy, and otherwise each of its owners faults on touching it. Pages that a short budget
+leaves in faulty frames can be listed, and rescued later.
 
 ## Using it
 Add it with `stet add PATH airport/retire`. A `Machine` is the layer on top of simulated memory:
@@ -35,6 +36,47 @@ page 7 still holds 42
 demo/main.stet also shows a reload and a lost page. Build it with
 `stet build demo/main.stet -o tmp/demo`, and run `tmp/demo`.
 
+### Rescuing the pages that are left at risk
+Once the budget is spent, a report leaves pages in faulty frames. A rescue moves them, and needs only
+sound free frames to do it:
+
+```stet
+import airport/retire/geometry { Geometry, Row, Shape }
+import airport/retire/machine { Machine }
+
+fn main() {
+  var machine = Machine(Geometry(Shape { banks: 2, rows: 128, columns: 512 }), budget: 0)
+  machine.map(task: 1, page: 7)
+  machine.map(task: 2, page: 8)
+  machine.write(task: 2, page: 8, offset: 0, value: 42)
+
+  machine.dram.damage(:line(:row(Row { bank: 0, row: 0 })), :corrected)
+  machine.scrub(0)
+  for risk in machine.layer.pages_at_risk() {
+    Console.print("page {risk.page} is at risk in frame {risk.frame}")
+  }
+
+  Console.print("{machine.rescue(limit: 1)}")
+  machine.layer.raise_budget(2)
+  Console.print("{machine.rescue(limit: 64)}")
+}
+```
+```text
+page 8 is at risk in frame 1
+page 7 is at risk in frame 0
+rescue: 1 still at risk
+  moved page 8 from frame 1 to frame 2
+rescue: 0 still at risk
+  moved page 7 from frame 0 to frame 3
+  retired frames: 0, 1
+```
+Each step moves the first page of the list to a sound frame, even one that's held back. Its old frame
+is retired if any budget is left, and otherwise becomes free and is handed out last. If the page turns
+out to be unreadable, its frame is retired whatever the budget, and it's reloaded, waits or is lost.
+If no sound frame is free for a page, the rescue stops and keeps its budget. Once no page is at risk,
+each step retires the lowest free faulty frame, while the budget lasts.
+
+### The layer's calls
 For a memory of your own, provide the four operations of the `Memory` port (memory.stet), as
 bench/main.stet does, and use a `Layer` (retire.stet) directly:
 
@@ -46,9 +88,16 @@ bench/main.stet does, and use a `Layer` (retire.stet) directly:
 | `touch(task, page, :read)` | Returns the page's frame, or fails with a `Fault`. Call it for every access, with `:write` for a write. |
 | `save(task, page)` | Stores the page, so that it has a clean copy until it's next written. |
 | `report(report)` | Acts on an error, and returns an `Outcome`. Hand over each report before your next call, or it may harm the frame's next page. |
+| `pages_at_risk()` | Lists each page whose frame has a bad cell or is on a condemned line, with its `frame`, its `owners` in order and `has_clean_copy`. Those with no clean copy come first, and each group is in order of frame. |
+| `rescue(limit)` | Takes up to `limit` steps, and returns a `Rescue`. It fails with `NegativeLimit` if that's below 0. |
+| `raise_budget(extra)` | Adds to the budget, and holds back what's then left of it. Frames retired past the old budget count against the new one. It fails with `:out_of_range` for a negative number or a budget above the number of frames, and with `:too_few_frames` if the budget left would grow by more than `available_frames()`. |
 
 An `Outcome` has the diagnosis, the frames `retired`, the pages `moved`, `reloaded`, `waiting`,
-`at_risk` and `lost`, and the tasks `harmed()`.
+`at_risk` and `lost`, and the tasks `harmed()`. A `Rescue` has the same lists and `harmed()`, but in
+place of `at_risk` it has `still_at_risk`, which counts those pages in the whole memory.
+
+All tasks use one set of page numbers, and the store keeps a page's copy after it's unmapped. Any task
+may map any stored page, so guarding page numbers is your job.
 
 By default, two errors in one cell retire its frame, and errors in three different cells of a row or
 a column condemn that line, if they come within a day. `Thresholds` changes those. The history is a
@@ -78,15 +127,15 @@ These hold for every shape of memory, every setting and any order of calls to a 
 - A retired frame stays retired, no page is ever in one, and `touch` never returns one. No two pages
   have the same frame.
 - A report only retires the frames of the bad cell or the condemned line, and a frame with an
-  uncorrectable error. No other call retires any.
-- It retires every frame of that cell or line, unless the budget is spent, or the frame has a page
-  and no sound frame is free. The page is moved to a sound frame, unless it turns out to be
+  uncorrectable error. A rescue only retires faulty frames, and no other call retires any.
+- A report retires every frame of that cell or line, unless the budget is spent, or the frame has a
+  page and no sound frame is free. The page is moved to a sound frame, unless it turns out to be
   unreadable.
 - No call maps or reloads a page into a frame with a known fault and leaves a sound frame free.
 - A corrected error never takes the number of retired frames past the budget.
-- If a sound frame is still free afterward, a short budget went first to the page in the reported
-  frame, then to pages with no clean copy, then to clean pages, and only then to free frames. A frame
-  with an uncorrectable error goes before them all.
+- If a sound frame is still free after a report, a short budget went first to the page in the
+  reported frame, then to pages with no clean copy, then to clean pages, and only then to free frames.
+  A frame with an uncorrectable error goes before them all.
 
 **Damage**
 - An uncorrectable error retires its frame, and the page there is lost just if it had no clean copy.
@@ -114,6 +163,26 @@ These hold for every shape of memory, every setting and any order of calls to a 
   still on that report's bad cell or condemned line, and `harmed()` has just the owners of the lost
   pages.
 
+**Rescues and raises**
+- `pages_at_risk()` has just the pages that are in faulty frames, each once and in the order above,
+  with its true frame and owners and whether it has a clean copy.
+- A rescue takes pages in that order, and then free faulty frames from the lowest. It never retires a
+  free frame while a page is at risk. Each frame that it empties is retired, or is free if the budget
+  is spent.
+- It changes no page's data, owners or clean copy. It only disturbs pages that are at risk, and moves
+  them intact to sound frames unless they're unreadable. An unreadable one is lost just if it has no
+  clean copy, and otherwise is reloaded unless the store refuses.
+- Unless it finds a frame unreadable, it never retires past the budget, and never changes how many
+  pages can be mapped.
+- It takes no more steps than its limit. If it takes fewer, then either a page is at risk and no sound
+  frame is free, or no page is at risk and the budget or the faulty frames have run out. Just a
+  negative limit is refused, and neither that nor 0 changes anything.
+- Its result lists just the frames that it retired, and just the pages that it put in new frames, left
+  waiting or lost, each once. It names just the owners of the lost pages as harmed, and counts the
+  pages still at risk.
+- Only a raise changes the budget. It moves and retires nothing, and is refused just for the reasons
+  above, in which case it changes nothing.
+
 No index, conversion or `never` in the layer can panic, and nor can its arithmetic, unless a counter
 overflows.
 
@@ -128,9 +197,11 @@ overflows.
 - `Machine` and the simulated memory, and so that a task's `read` gives the word that it wrote. Four
   tasks take random turns with every call while cells, rows, columns and the store fail, in memories
   of 1 to 64 frames with random thresholds, budgets and numbers of pages.
+- `Machine.rescue`, which hands over queued reports before and after the rescue, and then counts the
+  pages at risk. Rescues, raises and the list are compared with a plain model in such random runs.
 - That a `Machine`'s calls give the same answers if a report was left in the memory's queue.
 - That `Geometry` lists a line's frames once and in order, and which fault it names in a bad shape.
-- The order of an outcome's lists, and its text.
+- The order of the lists in an outcome or a rescue, their text, and the order of a page's owners.
 
 ## What's checked at run time
 - An address or a frame that you give to `Geometry.frame_of`, `start_of` or the simulated memory has

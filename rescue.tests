@@ -191,3 +191,20 @@ test "a machine counts the pages that a rescue's own reports put at risk" {
   second = machine.rescue(10)
   expect pages_of(second.moved) == [Page(2)] and second.still_at_risk == 0
 }
+
+test "the README's rescue" {
+  var machine = mapped(budget: 0, count: 0)
+  machine.map(1, 7)
+  machine.map(2, 8)
+  machine.write(2, 8, 0, 42)
+  machine.dram.damage(:line(:row(Row { bank: 0, row: 0 })), :corrected)
+  machine.scrub(0)
+  expect machine.at_risk() == [Page(8), 7]
+  expect "{machine.rescue(1)}" == "rescue: 1 still at risk\n  moved page 8 from frame 1 to frame 2"
+  machine.layer.raise_budget(2)
+  expect "{machine.rescue(64)}" == """
+    rescue: 0 still at risk
+      moved page 7 from frame 0 to frame 3
+      retired frames: 0, 1
+    """
+}
