@@ -155,6 +155,7 @@ pub fn Frames.allocate(edit self, page: Page) -> Frame? {
   claim if result is some(frame) { @is_sound(frame) == (old self).has_sound_spare() }
   claim @differs_only_at(old self, result) and @retired_count == old @retired_count
   claim @has_same_health(old self)
+  claim @free_count() == old @free_count() - Int(result is not none)
 
   if @available() <= 0 { return none }
   is_faulty = @sound.is_empty()
@@ -196,6 +197,7 @@ pub fn Frames.take_sound_spare(edit self, page: Page) {
   claim @differs_only_at(old self, (old self).sound_spare())
     and @retired_count == old @retired_count
   claim @has_same_health(old self)
+  claim @free_count() == old @free_count() - 1
 
   frame = @sound.pop() else never
   @entries[Int(frame)].use = :held(page)
@@ -206,6 +208,7 @@ pub fn Frames.release(edit self, frame: Frame) {
 
   claim @is_free(frame) and @has_same_health(old self)
   claim @differs_only_at(old self, frame) and @retired_count == old @retired_count
+  claim @free_count() == old @free_count() + 1
 
   if @at_risk.remove(Int(frame)) { @at_risk_count -= 1 }
   edit entry = @entries[Int(frame)]
@@ -224,12 +227,6 @@ pub fn Frames.mark(edit self, frame: Frame, health: Health) {
       was = (old self).health(each)
       @health(each) == if each == frame and Int(health) > Int(was) { health } else { was }
     }
-  }
-
-  claim every n: Int {
-    @at_risk.has(n)
-      == ((old @at_risk).has(n)
-        or (n == Int(frame) and health is not :sound and @holder(frame) is not none))
   }
 
   Entry { use, health: was } = @entries[Int(frame)]
@@ -251,6 +248,8 @@ pub fn Frames.retire(edit self, frame: Frame) {
 
   claim @is_retired(frame) and @has_same_health(old self)
   claim @differs_only_at(old self, frame) and @retired_count == old @retired_count + 1
+  claim @free_count() == old @free_count() - Int((old self).is_free(frame))
+  claim if not (old self).is_free(frame) { @sound_spare() == old @sound_spare() }
 
   Entry { use, health } = @entries[Int(frame)]
   if use is :free(position) {

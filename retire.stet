@@ -135,7 +135,10 @@ pub type Layer {
   claim @waiting_count == @pages.count(entry => entry.place is :waiting(_))
 
   claim every n: Int {
-    @urgent.has(n) == (@frames.at_risk.has(n) and @holds_only_copy(Frame(u32(n))))
+    if @urgent.has(n) { 0 <= n < @frames.count() }
+  }
+  claim every frame: Frame {
+    @urgent.has(Int(frame)) == (not @frames.is_sound(frame) and @holds_only_copy(frame))
   }
 
   // There's a free frame for each one that the budget may yet retire. Until it's spent, there's
@@ -648,7 +651,11 @@ fn Layer.mark(edit self, endangered: [Frame], health: Health) {
   for i, frame in endangered {
     invariant @has_marked(old self, endangered[..i], health)
     invariant every n: Int {
-      @urgent.has(n) == (@frames.at_risk.has(n) and (old self).holds_only_copy(Frame(u32(n))))
+      if @urgent.has(n) { 0 <= n < @frames.count() }
+    }
+
+    invariant every each: Frame {
+      @urgent.has(Int(each)) == (not @frames.is_sound(each) and (old self).holds_only_copy(each))
     }
 
     prove (@stake(frame) is :only_copy) == (old self).holds_only_copy(frame)
