@@ -351,14 +351,6 @@ pub fn Layer.end_task(edit self, task: Task) {
   }
 
   for n in 0..@pages.size {
-    invariant identical(@geometry, old @geometry)
-      and identical(@history, old @history)
-      and @pages.size == old @pages.size
-      and @retired_count() == old @retired_count()
-      and @retired_only(old self, [])
-      and @frames.has_same_health(old @frames)
-      and identical(@latest, old @latest)
-
     // The prover can find this by itself, but takes minutes to.
     invariant every page: Page {
       if Int(page) < n and (old self).owns(task, page) {
