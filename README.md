@@ -220,5 +220,8 @@ On one core of a busy x86-64 machine, it takes about:
 | Mapping a page | 10 ns |
 | Touching pages in order, or at random | 7 ns, or 50 ns |
 | A report that changes nothing | 30 to 250 ns |
-| Condemning a column of 65,536 frames, apart from copying its pages | 14 ms |
+| Condemning a column of 65,536 frames, apart from copying its pages | 15 ms |
 | Ending a task | 17 ms |
+| Listing the 62,000 pages that such a column leaves at risk | 7 ms |
+| A rescue of 64 steps, apart from copying | 0.05 ms |
+| A rescue that can do nothing | 10 ns |
