@@ -2,7 +2,6 @@
 // constant time.
 
 import bitset { BitSet }
-import hint
 import ./geometry { Frame }
 import ./memory { Page }
 
@@ -162,7 +161,7 @@ pub fn Frames.allocate(edit self, page: Page) -> Frame? {
   frame = @sound.pop() else @suspect.pop() else never
   @entries[Int(frame)].use = :held(page)
   if is_faulty {
-    add_rarely(edit @at_risk, frame)
+    @at_risk.add(Int(frame))
     @at_risk_count += 1
   }
 
@@ -269,10 +268,4 @@ fn unlist(edit list: List<Frame>, edit entries: [Entry], position: u32) {
 
   _ = list.swap_remove(position)
   if position < list.size { entries[Int(list[position])].use = :free(position) }
-}
-
-// BitSet.add is always inlined, and its code for growing the set would slow every touch and map.
-pub fn add_rarely(edit set: BitSet, frame: Frame) {
-  hint.no_inline()
-  set.add(Int(frame))
 }

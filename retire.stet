@@ -11,7 +11,7 @@ part rescue, proofs/steps
 
 import bitset { BitSet }
 import ./contents { Contents, Data }
-import ./frames { Frames, Health, add_rarely }
+import ./frames { Frames, Health }
 import ./geometry { Frame, Geometry }
 import ./history { History }
 import ./memory { Memory, Page, Report, Severity }
@@ -422,7 +422,7 @@ pub inline fn Layer.touch(edit self, task: Task, page: Page, access: Access) -> 
 
   if access is :write {
     was_clean = @pages[Int(page)].place is :in_frame(_, some(_))
-    if was_clean and @frames.at_risk.has(Int(frame)) { add_rarely(edit @urgent, frame) }
+    if was_clean and @frames.at_risk.has(Int(frame)) { @urgent.add(Int(frame)) }
     @pages[Int(page)].place = :in_frame(frame, none)
     @contents.note_write(frame)
     @latest = proof_only(@latest.with_entry(page, @contents.in_frame(frame)))
