@@ -1,18 +1,19 @@
 # Notes
 
 ## Open questions about the spec
-- **When does `Machine.rescue` count the pages still at risk?** Copying a page can turn up errors, and
-  their reports, which are handed over after the rescue, can put more pages at risk. Here the count is
-  taken after those reports, so that it agrees with the list when the call returns. It can then be
-  above 0 although the rescue stopped short of its limit with sound frames free, and another rescue
-  moves those pages. The alternative is to count before them, and say 0 while pages are at risk.
+- **What does a restart mean for a shared page's other owners?** The ticket doesn't say. If they got
+  the page back too, they'd read old data or zeros without ever faulting, against rules 3 and 4. So
+  here they're *cut off*: they still own the page, but it stays lost to them. To use the restarted
+  page, such a task unmaps it, and an owner shares it again. The alternatives are to let that task's
+  own restart join the page as it now is, or to refuse to restart a shared page.
 
 ## Rules that must always hold
 1. A retired frame is never handed out again, and no page stays in one.
 2. A single corrected error never condemns a whole row or column, however often that one cell repeats it.
 3. After an uncorrectable error, a page with a clean copy is reloaded. Otherwise every owner faults on
-   touching it, and no other task is harmed.
+   touching it, until that owner itself restarts it, and no other task is harmed.
 4. A task reads what was last written to its page, or faults. It never gets stale or someone else's data.
+   Only its own restart takes its page back to zeros or to the store's copy.
 5. Corrected errors never take the number of retired frames past the budget.
 6. The error history stays the same small size, however many reports arrive.
 7. The output names every page that was moved and every task that was harmed, and no others.
@@ -21,6 +22,9 @@
 9. Unless it finds a frame unreadable, a rescue never retires past the budget, and never changes how
    many pages can be mapped.
 10. A rescue that stops short of its limit leaves no page at risk while a sound frame is free.
+11. A refused restart changes nothing.
+12. A restart changes no other page, and never takes a frame that's held back or that a waiting page
+    needs. It retires nothing, and leaves the budget and the error history alone.
 
 ## Other rules that a user would notice
 - A cell is one 8-byte word. Errors in different bytes of it are repeats of one cell.
@@ -48,7 +52,8 @@
 - A raise that's both a bad number and too much for the available frames is refused as a bad number.
 - If a move finds that a page is unreadable, that page is reloaded or lost, as after an uncorrectable
   error. So a corrected error's outcome can name harmed tasks.
-- A page that was never written has a clean copy, which is zeros.
+- A page that hasn't been written since it was mapped or restarted has a clean copy, which is what it
+  started from.
 - If a damaged clean page has no frame to go to, or the store fails, it waits. Each touch tries the
   reload again, and fails with `out_of_memory` or `load_failed` until it works. `map` leaves a free
   frame for each page that waits, so `available_frames()` doesn't count those. No page is evicted to
@@ -56,12 +61,21 @@
 - If `Machine.save` finds damage, it saves the reloaded page or faults as a read would. `Layer.save`
   fails with `save_failed`, and can be tried again once the error has been reported.
 - A lost page can't be shared or saved. Its number can be mapped again once every owner has unmapped it.
+- An owner that's cut off gets `lost` if it touches, saves or shares the page, and so does a task that
+  shares the page with it. Its own restart is refused as `not_lost`, since that would wipe a page in use.
+- If only owners that are cut off are left, the page's frame is freed and the page is lost again. Any
+  owner may restart a page that's lost again, whether that way or by another error.
+- An owner that's cut off is still listed among the page's owners, so it's named as harmed if an error
+  loses the page again.
 - A `Memory` may spoil a page's earlier copy in a save that fails. The layer never reloads from that
-  copy, but a later `map` with `:stored` gets whatever the store supplies.
+  copy, but a later `map` or `restart` with `:stored` gets whatever the store supplies. That may also
+  have been saved by a task that had the page's number earlier.
 - A `Machine` keeps every outcome until `take_outcomes` is called.
 - A report is about whichever page has that frame when it reaches the layer. A `Machine` hands over any
-  queued reports before it maps, reads, writes, saves or rescues, even if it then refuses the call, but
-  `machine.layer`'s own calls don't.
+  queued reports before it maps, restarts, reads, writes, saves or rescues, even if it then refuses the
+  call, but `machine.layer`'s own calls don't.
 - What the reports before and after a `Machine.rescue` did is in `take_outcomes()`, and not in the
   rescue's lists. The errors that its copying turns up count as evidence, as any others do.
+- `Machine.rescue` counts the pages still at risk after it has handed over those reports. Pages that
+  they put at risk are left for the next rescue, even if this one stopped short of its limit.
 - A report with an address outside the memory is refused, and changes nothing.
