@@ -263,7 +263,7 @@ fn Run.request(edit self, edit rng: random.Rng) {
     :out_of_memory | :load_failed =>
       owed.frame is none and @obstacle(page, owed.clean_copy) == reason
     :save_failed => @machine.dram.is_store_down and owed.frame is not none
-    :no_such_page | :page_in_use => false
+    :no_such_page | :page_in_use | :not_lost => false
   }
 }
 

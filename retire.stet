@@ -61,6 +61,7 @@ pub type Fault =
   | out_of_memory
   | load_failed
   | save_failed
+  | not_lost
 
 Fault is Shown {
   fn text(self) -> Text {
@@ -72,6 +73,7 @@ Fault is Shown {
       :out_of_memory => "no frame is available"
       :load_failed => "the store couldn't supply the page"
       :save_failed => "the page couldn't be read or stored"
+      :not_lost => "the page isn't lost, or has already been restarted"
     }
   }
 }
@@ -100,7 +102,7 @@ pub type Layer {
   // The faulty frames whose pages have no clean copy, so that a rescue needn't search for them.
   urgent: BitSet = BitSet(),
   contents: Contents = Contents(),
-  // What each page was mapped with, or was last written with.
+  // What each page was mapped or restarted with, or was last written with.
   latest: ProofOnly<SpecMap<Page, Data>> = proof_only(SpecMap()),
 }
   claim @frames.count() == @geometry.frame_count() and @pages.size <= 1 << 32
@@ -125,7 +127,7 @@ pub type Layer {
   claim every page: Page {
     if @clean_copy(page) is some(source) { @latest.get(page) == @data_from(source, page) }
   }
-  claim every method except [map, touch] { identical(@latest, old @latest) }
+  claim every method except [map, restart, touch] { identical(@latest, old @latest) }
 
   // So a page that's mapped again doesn't come with earlier owners.
   claim every entry in @pages {
@@ -167,8 +169,17 @@ pub type Layer {
     }
   }
 
-  // A lost page stays lost for as long as anyone owns it.
-  claim every pub method {
+  // Only a restart cuts an owner off, and that lasts until it gives the page up or restarts it.
+  claim every pub method except [restart] {
+    every page: Page {
+      every task: Task {
+        @is_cut_off(task, page) == ((old self).is_cut_off(task, page) and @owns(task, page))
+      }
+    }
+  }
+
+  // Unless it's restarted, a lost page stays lost for as long as anyone owns it.
+  claim every pub method except [restart] {
     every page: Page {
       if (old self).is_lost(page) and not @is_lost(page) {
         every task: Task { not @owns(task, page) }
@@ -269,6 +280,12 @@ pub fn Layer.owns(self, task: Task, page: Page) -> Bool {
   Int(page) < @pages.size and @pages[Int(page)].owners.has(task)
 }
 
+// Refuses a task that doesn't own the page, or that another owner's restart has cut off from it.
+inline fn Layer.check_access(self, task: Task, page: Page) fails Fault {
+  if Int(page) < @pages.size and @pages[Int(page)].owners.is_current(task) { return }
+  fail if @owns(task, page) { Fault.lost } else { Fault.not_owner }
+}
+
 // Gives a task a page, which starts as zeros or as the store's copy of that page.
 pub fn Layer.map(edit self, task: Task, page: Page, source: Source = :zeros) fails Fault
     uses Memory {
@@ -307,11 +324,23 @@ pub fn Layer.map(edit self, task: Task, page: Page, source: Source = :zeros) fai
   @pages[Int(page)].owners.add(task)
 }
 
+// Starts a lost page again, as zeros or as the store's copy. It stays lost to any other owners, who
+// would otherwise read old data with no warning.
+pub fn Layer.restart(edit self, task: Task, page: Page, source: Source) fails Fault uses Memory {
+  if not @owns(task, page) { fail :not_owner }
+  if @pages[Int(page)].place is not :lost { fail :not_lost }
+  if @available_frames() == 0 { fail :out_of_memory }
+
+  @latest = proof_only(@latest.with_entry(page, @data_from(source, page)))
+  _ = @load(page, source)
+  @pages[Int(page)].owners.cut_off_all_but(task)
+}
+
 // Makes another task an owner of one of this task's pages.
 pub fn Layer.share(edit self, task: Task, page: Page, other: Task) fails Fault {
   claim if not (old self).owns(task, page) {
     fails :not_owner
-  } else if (old self).is_lost(page) {
+  } else if (old self).is_lost_to(task, page) or (old self).is_lost_to(other, page) {
     fails :lost
   } else {
     succeeds and @place(page) == (old self).place(page) and every each: Task {
@@ -321,12 +350,14 @@ pub fn Layer.share(edit self, task: Task, page: Page, other: Task) fails Fault {
 
   claim @changes_only(old self, if succeeds { page } else { none })
 
-  if not @owns(task, page) { fail :not_owner }
-  if @pages[Int(page)].place is :lost { fail :lost }
-  @pages[Int(page)].owners.add(other)
+  @check_access(task, page)
+  edit entry = @pages[Int(page)]
+  if entry.place is :lost or entry.owners.is_cut_off(other) { fail :lost }
+  entry.owners.add(other)
 }
 
 // Gives up a task's share of a page. When the last owner does, its frame and its number are free.
+// If only owners that are cut off are left, just its frame is, and the page is lost again.
 pub fn Layer.unmap(edit self, task: Task, page: Page) fails Fault {
   claim if (old self).owns(task, page) {
     succeeds and @is_given_up(old self, task, page)
@@ -391,18 +422,15 @@ pub inline fn Layer.touch(edit self, task: Task, page: Page, access: Access) -> 
     (old @latest).get(page) == contents.in_frame(frame)
   }
 
-  // Every owner of a lost page faults, and no owner of a page that's in a frame does.
-  claim if (old self).owns(task, page) and (old self).is_lost(page) {
-    fails :lost and @is_lost(page)
-  }
-
-  claim if (old self).owns(task, page) and (old self).frame_of(page) is some(frame) {
+  // Every owner that has lost the page faults, and no other does while it's in a frame.
+  claim if (old self).is_lost_to(task, page) { fails :lost and @is_lost_to(task, page) }
+  claim if (old self).can_use(task, page) and (old self).frame_of(page) is some(frame) {
     succeeds and result == frame
   }
 
   // A page that's waiting is reloaded unless the store refuses or there isn't one free frame, even
   // among those that are held back.
-  claim if (old self).owns(task, page) and (old self).is_waiting(page) {
+  claim if (old self).can_use(task, page) and (old self).is_waiting(page) {
     if (old @frames).free_count() == 0 {
       fails :out_of_memory
     } else if (old self).was_refused_by_store(page) {
@@ -412,7 +440,7 @@ pub inline fn Layer.touch(edit self, task: Task, page: Page, access: Access) -> 
     }
   }
 
-  if not @owns(task, page) { fail :not_owner }
+  @check_access(task, page)
   frame = match @pages[Int(page)].place {
     :in_frame(frame, _) => frame
     :waiting(source) => @load(page, source)
@@ -443,7 +471,7 @@ pub fn Layer.save(edit self, task: Task, page: Page) fails Fault uses Memory {
     @clean_copy(page) == (old self).clean_copy(page)
   }
 
-  claim if (old self).owns(task, page) and (old self).frame_of(page) is some(own) {
+  claim if (old self).can_use(task, page) and (old self).frame_of(page) is some(own) {
     @frame_of(page) == own and (succeeds or Memory.save(page, own) returned false)
   }
 
@@ -912,7 +940,7 @@ fn Layer.disown(edit self, task: Task, page: Page) {
 
   edit entry = @pages[Int(page)]
   entry.owners.remove(task)
-  if not entry.owners.is_empty() { return }
+  if entry.owners.has_any_current() { return }
   match entry.place {
     :in_frame(frame, _) => {
       @urgent.remove(Int(frame))
@@ -922,7 +950,7 @@ fn Layer.disown(edit self, task: Task, page: Page) {
     :unmapped | :lost => {}
   }
 
-  entry = Entry {}
+  if entry.owners.is_empty() { entry = Entry {} } else { entry.place = :lost }
 }
 
 // The claims above are written in terms of these definitions, which are never compiled.
@@ -934,6 +962,18 @@ spec fn Layer.place(self, page: Page) -> Place {
 pub spec fn Layer.is_mapped(self, page: Page) -> Bool { @place(page) is not :unmapped }
 pub spec fn Layer.is_lost(self, page: Page) -> Bool { @place(page) is :lost }
 pub spec fn Layer.is_waiting(self, page: Page) -> Bool { @place(page) is :waiting(_) }
+
+spec fn Layer.is_cut_off(self, task: Task, page: Page) -> Bool {
+  Int(page) < @pages.size and @pages[Int(page)].owners.is_cut_off(task)
+}
+
+pub spec fn Layer.is_lost_to(self, task: Task, page: Page) -> Bool {
+  @owns(task, page) and (@is_lost(page) or @is_cut_off(task, page))
+}
+
+pub spec fn Layer.can_use(self, task: Task, page: Page) -> Bool {
+  @owns(task, page) and not @is_lost_to(task, page)
+}
 
 pub spec fn Layer.clean_copy(self, page: Page) -> Source? {
   match @place(page) {
@@ -971,14 +1011,17 @@ spec fn Layer.has_same_owners(self, before: Layer, page: Page) -> Bool {
   every task: Task { @owns(task, page) == before.owns(task, page) }
 }
 
-// The task no longer owns the page. Any other owners keep it as it was, and otherwise it's
-// unmapped.
+// The task no longer owns the page. Any other owners keep it as it was, unless they're all cut off,
+// and then it's lost. If there are none, it's unmapped.
 spec fn Layer.is_given_up(self, before: Layer, task: Task, page: Page) -> Bool {
   (every each: Task {
     @owns(each, page) == (each != task and before.owns(each, page))
+      and @is_cut_off(each, page) == (each != task and before.is_cut_off(each, page))
   })
-    and if any other: Task { @owns(other, page) } {
+    and if any other: Task { @owns(other, page) and not @is_cut_off(other, page) } {
       @place(page) == before.place(page)
+    } else if any other: Task { @owns(other, page) } {
+      @is_lost(page)
     } else {
       not @is_mapped(page)
     }

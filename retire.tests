@@ -356,3 +356,101 @@ test "a raise first covers frames retired past the budget, and leaves waiting pa
   machine.layer.raise_budget(1)
   expect machine.layer.budget_left() == 0 and machine.read(1, 0) == 100
 }
+
+// Reports an uncorrectable error in the page's frame.
+fn hit(edit machine: Machine, page: Page) -> Outcome {
+  frame = machine.layer.frame_of(page) else panic("the page is in a frame")
+  tell(edit machine, machine.dram.geometry.start_of(frame), :uncorrectable)
+}
+
+// Tasks 1, 2 and 3 own page 0, which was saved with 42, written with 43 and then lost.
+fn shared_and_lost() -> Machine {
+  var machine = small(budget: 0)
+  machine.map(1, 0)
+  for other in [Task(2), 3] { machine.layer.share(1, 0, other) }
+  machine.write(1, 0, 0, 42)
+  machine.save(1, 0)
+  machine.write(2, 0, 0, 43)
+  expect hit(edit machine, 0).harmed() == [Task(1), 2, 3]
+  machine
+}
+
+fn restart(edit machine: Machine, task: Task, page: Page, source: Source) {
+  with Memory = edit machine.dram { machine.layer.restart(task, page, source) }
+}
+
+test "a restarted page stays lost to its other owners, until they unmap it and it's shared again" {
+  var machine = shared_and_lost()
+  task: Task = each(1, 3)
+  source = each(Source.all)
+  restart(edit machine, task, 0, source)
+  expect machine.read(task, 0) == if source is :stored { 42 } else { 0 }
+  machine.write(task, 0, 0, 7)
+
+  expect machine.layer.owns(2, 0)
+  expect machine.layer.share(task, 0, 2) fails :lost
+  expect machine.layer.share(2, 0, 9) fails :lost
+  expect restart(edit machine, 2, 0, source) fails :not_lost
+  expect machine.read(2, 0) fails :lost
+  expect machine.write(2, 0, 0, 1) fails :lost
+  expect machine.save(2, 0) fails :lost
+
+  machine.layer.unmap(2, 0)
+  machine.layer.share(task, 0, 2)
+  expect machine.read(2, 0) == 7
+}
+
+test "a restarted page is lost again once only owners that are cut off are left" {
+  var machine = shared_and_lost()
+  restart(edit machine, 1, 0, :stored)
+  machine.layer.share(1, 0, 9)
+  machine.layer.unmap(1, 0)
+  expect machine.read(9, 0) == 42
+  if each(false, true) {
+    machine.dram.is_store_down = true
+    expect hit(edit machine, 0).waiting == [Page(0)]
+    machine.dram.is_store_down = false
+  }
+
+  expect machine.read(2, 0) fails :lost
+  available = machine.layer.available_frames()
+  if each(false, true) { machine.layer.unmap(9, 0) } else { machine.layer.end_task(9) }
+  expect machine.layer.frame_of(0) is none and machine.layer.available_frames() == available + 1
+  expect machine.map(9, 0) fails :page_in_use
+
+  restart(edit machine, 2, 0, :stored)
+  expect machine.read(2, 0) == 42
+  expect machine.read(3, 0) fails :lost
+}
+
+test "any owner can restart a page that an error loses again" {
+  var machine = shared_and_lost()
+  restart(edit machine, 1, 0, :zeros)
+  machine.write(1, 0, 0, 7)
+  expect hit(edit machine, 0).harmed() == [Task(1), 2, 3]
+  restart(edit machine, 2, 0, :stored)
+  expect machine.read(2, 0) == 42
+  expect machine.read(each(1, 3), 0) fails :lost
+}
+
+test "a page that's restarted from zeros is reloaded as zeros, and not from its old save" {
+  var machine = shared_and_lost()
+  restart(edit machine, 1, 0, :zeros)
+  expect hit(edit machine, 0).harmed().is_empty() and machine.read(1, 0) == 0
+  expect machine.read(2, 0) fails :lost
+}
+
+test "a restart is refused for the first reason that applies" {
+  var machine = shared_and_lost()
+  for n in 1..32 { machine.map(1, Page(u32(n))) }
+  machine.dram.is_store_down = true
+  expect restart(edit machine, 9, each(0, 1), :stored) fails :not_owner
+  expect restart(edit machine, 1, 1, :stored) fails :not_lost
+  expect restart(edit machine, 1, 0, :stored) fails :out_of_memory
+  for page in [Page(5), 6] { machine.layer.unmap(1, page) }
+  expect restart(edit machine, 1, 0, :stored) fails :load_failed
+
+  // The frame that was freed last is still the next to be handed out.
+  restart(edit machine, 2, 0, :zeros)
+  expect machine.layer.frame_of(0) == Frame(6) and machine.layer.available_frames() == 1
+}
