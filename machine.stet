@@ -26,6 +26,11 @@ pub fn Machine.map(edit self, task: Task, page: Page, source: Source = :zeros) f
   with Memory = edit @dram { @layer.map(task, page, source) }
 }
 
+pub fn Machine.restart(edit self, task: Task, page: Page, source: Source) fails Fault {
+  @deliver_reports()
+  with Memory = edit @dram { @layer.restart(task, page, source) }
+}
+
 // Damage that a save finds is dealt with as it is in a read.
 pub fn Machine.save(edit self, task: Task, page: Page) fails Fault {
   // It only tries again if a frame was retired, so this ends.
