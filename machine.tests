@@ -54,7 +54,11 @@ data Owed {
   clean_copy: Source?,
   is_lost: Bool = false,
   frame: Frame? = none,
+  // The owners who lost the page, and weren't the one to restart it.
+  cut_off: Set<Task> = Set(),
 }
+
+fn Owed.is_lost_to(self, task: Task) -> Bool { @is_lost or @cut_off.has(task) }
 
 data Run {
   machine: Machine,
@@ -83,7 +87,8 @@ fn Run.available_frames(self) -> Int {
 // Why a page can't be given a frame now, if it can't. Any free frame will do for one that's
 // waiting.
 fn Run.obstacle(self, page: Page, source: Source?) -> Fault? {
-  room = if @pages.has(page) { @free_frames() } else { @available_frames() }
+  is_waiting = @pages.get(page) is some(owed) and not owed.is_lost
+  room = if is_waiting { @free_frames() } else { @available_frames() }
   if room == 0 { return :out_of_memory }
   is_loadable = source == :zeros or (@store.has(page) and not @machine.dram.is_store_down)
   if is_loadable { none } else { :load_failed }
@@ -167,8 +172,14 @@ fn Run.check_owners(self) {
 }
 
 fn Run.disown(edit self, task: Task, page: Page) {
-  expect @pages[page].owners.swap_remove(task)
-  if @pages[page].owners.is_empty() { _ = @pages.swap_remove(page) }
+  edit owed = @pages[page]
+  expect owed.owners.swap_remove(task)
+  _ = owed.cut_off.swap_remove(task)
+  if owed.cut_off == owed.owners {
+    owed = Owed { ..owed, is_lost: true, frame: none, clean_copy: none }
+  }
+
+  if owed.owners.is_empty() { _ = @pages.swap_remove(page) }
 }
 
 fn Run.try_request(edit self, task: Task, page: Page, edit rng: random.Rng) fails Fault {
@@ -191,6 +202,11 @@ fn Run.try_request(edit self, task: Task, page: Page, edit rng: random.Rng) fail
     }
     13 | 14 => {
       other = Task(u32(rng.below(task_count)))
+      if @pages[page].owners.has(task) and @pages[page].cut_off.has(other) {
+        expect @machine.layer.share(task, page, other) fails :lost
+        return
+      }
+
       @machine.layer.share(task, page, other)
       @pages[page].owners.add(other)
     }
@@ -201,7 +217,7 @@ fn Run.try_request(edit self, task: Task, page: Page, edit rng: random.Rng) fail
     }
   }
 
-  expect @pages[page].owners.has(task) and not @pages[page].is_lost
+  expect @pages[page].owners.has(task) and not @pages[page].is_lost_to(task)
 }
 
 // The request has to be refused just when the record gives a reason, and with that reason.
@@ -218,8 +234,33 @@ fn Run.map(edit self, task: Task, page: Page, source: Source) {
   @machine.map(task, page, source) catch e { fault = e }
   expect fault == refusal
   if fault is none {
-    words = if source is :zeros { List.filled(@setup.page_words(), u64(0)) } else { @store[page] }
+    words = @words_from(source, page)
     @pages[page] = Owed { owners: Set.of([task]), words, clean_copy: source }
+  }
+
+  @settle(if fault is none { page } else { none })
+}
+
+fn Run.words_from(self, source: Source, page: Page) -> List<u64> {
+  if source is :zeros { List.filled(@setup.page_words(), u64(0)) } else { @store[page] }
+}
+
+fn Run.restart(edit self, task: Task, page: Page, source: Source) {
+  refusal: Fault? = if not (@pages.get(page)?.owners.has(task) else false) {
+    :not_owner
+  } else if not @pages[page].is_lost {
+    :not_lost
+  } else {
+    @obstacle(page, source)
+  }
+
+  var fault: Fault? = none
+  @machine.restart(task, page, source) catch e { fault = e }
+  expect fault == refusal
+  if fault is none {
+    owners = @pages[page].owners
+    cut_off = owners.difference(Set.of([task]))
+    @pages[page] = Owed { owners, words: @words_from(source, page), clean_copy: source, cut_off }
   }
 
   @settle(if fault is none { page } else { none })
@@ -243,7 +284,10 @@ fn Run.request(edit self, edit rng: random.Rng) {
     return
   }
 
-  page = Page(u32(rng.below(@setup.page_limit() + 1)))
+  @use_page(task, Page(u32(rng.below(@setup.page_limit() + 1))), edit rng)
+}
+
+fn Run.use_page(edit self, task: Task, page: Page, edit rng: random.Rng) {
   if not @pages.has(page) or rng.chance(0.05) {
     is_stored = rng.chance(if @store.has(page) { 0.7 } else { 0.1 })
     @map(task, page, if is_stored { :stored } else { :zeros })
@@ -257,9 +301,10 @@ fn Run.request(edit self, edit rng: random.Rng) {
 
   owed = @pages[page]
   expect owed.owners.has(task) == (reason != :not_owner)
+  if owed.cut_off.has(task) { expect reason == :lost }
   expect match reason {
     :not_owner => true
-    :lost => owed.is_lost
+    :lost => owed.is_lost_to(task)
     :out_of_memory | :load_failed =>
       owed.frame is none and @obstacle(page, owed.clean_copy) == reason
     :save_failed => @machine.dram.is_store_down and owed.frame is not none
@@ -288,18 +333,22 @@ fn Run.decay(edit self, edit rng: random.Rng) {
   @settle()
 }
 
+fn Run.damage(edit self, frame: Frame) {
+  @machine.dram.flip(@machine.dram.geometry.start_of(frame), :uncorrectable)
+  @machine.scrub(frame)
+  @settle()
+}
+
 // Damages each page in turn and reads it back, since a wrong clean copy only shows when it's used.
 fn Run.damage_every_page(edit self) {
   @machine.dram.is_store_down = false
   for page in @pages.keys() {
     if @pages[page].frame is some(frame) {
-      @machine.dram.flip(@machine.dram.geometry.start_of(frame), :uncorrectable)
-      @machine.scrub(frame)
-      @settle()
+      @damage(frame)
       expect @pages[page].is_lost == (@pages[page].clean_copy is none)
     }
 
-    owners = @pages[page].owners.keys()
+    owners = @pages[page].owners.keys().sorted_by(task => @pages[page].cut_off.has(task))
     var fault: Fault? = none
     for word, value in copy @pages[page].words {
       expect value == (@machine.read(owners[0], page, word * 8) catch e {
@@ -517,8 +566,31 @@ test "rescues and raises follow a plain plan, while tasks work and the memory fa
   run.damage_every_page()
 }
 
+test "restarts give nobody stale data, while tasks share pages and the memory fails" (seed: u32) {
+  var rng = random.new(seed)
+  var run = start(any_setup(each(Kind.all), edit rng))
+  for _ in 0..400 {
+    // Most of the work is on a few pages, so that they're shared, lost and restarted many times.
+    task = Task(u32(rng.below(task_count)))
+    page = Page(u32(rng.below(3)))
+    match rng.below(100) {
+      0..=3 => run.decay(edit rng)
+      4..=7 => if run.machine.layer.frame_of(page) is some(frame) { run.damage(frame) }
+      8 | 9 => run.rescue(rng.below(6))
+      10..=29 => run.restart(task, page, if rng.chance(0.5) { :stored } else { :zeros })
+      30..=74 => run.use_page(task, page, edit rng)
+      else => run.request(edit rng)
+    }
+
+    expect run.machine.layer.pages_at_risk() == run.pages_at_risk()
+  }
+
+  run.check_owners()
+  run.damage_every_page()
+}
+
 type Two = u32 where it < 2
-type Call = map(Source) | read | write(u64) | save
+type Call = map(Source) | restart(Source) | read | write(u64) | save
 data Step { damaged: Two?, ended: Two?, task: Two, page: Two, call: Call }
 
 // Returns what the task is told.
@@ -528,6 +600,7 @@ fn Machine.answer(edit self, step: Step) -> Text {
   {
     match step.call {
       :map(source) => @map(task, page, source)
+      :restart(source) => @restart(task, page, source)
       :read => return "{@read(task, page)}"
       :write(value) => @write(task, page, 0, value)
       :save => @save(task, page)
