@@ -56,6 +56,7 @@ fn main() {
     })
 
     time_rescues(geometry)
+    time_restarts(geometry)
   }
 }
 
@@ -77,6 +78,22 @@ fn time_rescues(geometry: Geometry) {
   timed("rescue, nothing to do", rounds, _ => layer.rescue(64).moved.size)
   layer.raise_budget(budget)
   timed("rescue 64 free frames", 1000, _ => layer.rescue(64).retired.size)
+}
+
+// Half of the frames are written and then destroyed, and their pages are restarted in the others.
+fn time_restarts(geometry: Geometry) {
+  var layer = Layer(geometry, budget: 0)
+  pages = layer.available_frames() / 2
+  for n in 0..pages {
+    layer.map(owner(n), Page(u32(n)))
+    address = geometry.start_of(layer.touch(owner(n), Page(u32(n)), :write))
+    _ = layer.report(Report { address, severity: :uncorrectable, at: n * 25h })
+  }
+
+  timed("restart", pages, n => {
+    layer.restart(owner(n), Page(u32(n)), :stored)
+    1
+  })
 }
 
 fn owner(page: Int) -> Task { Task(u32(page % 64)) }
