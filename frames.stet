@@ -74,6 +74,11 @@ pub spec fn Frames.differs_only_at(self, before: Frames, changed: Frame?) -> Boo
   }
 }
 
+// Every frame is as it was, and the free ones will be handed out in the same order.
+pub spec fn Frames.is_same_as(self, before: Frames) -> Bool {
+  @entries == before.entries and @sound == before.sound and @suspect == before.suspect
+}
+
 pub spec fn Frames.has_same_health(self, before: Frames) -> Bool {
   @count() == before.count() and every frame: Frame {
     if Int(frame) < @count() { @health(frame) == before.health(frame) }

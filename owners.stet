@@ -24,12 +24,14 @@ pub fn Owners.is_cut_off(self, task: Task) -> Bool { @has(task) and not @is_curr
 pub fn Owners.is_empty(self) -> Bool {
   claim result == every task: Task { not @has(task) }
 
+  prove @others.is_empty() or @has(@others[0].task)
   @first is none and @others.is_empty()
 }
 
 pub fn Owners.has_any_current(self) -> Bool {
   claim result == any task: Task { @is_current(task) }
 
+  prove every other in @others { not other.is_current or @is_current(other.task) }
   @first is not none or @others.any(other => other.is_current)
 }
 

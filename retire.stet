@@ -327,6 +327,41 @@ pub fn Layer.map(edit self, task: Task, page: Page, source: Source = :zeros) fai
 // Starts a lost page again, as zeros or as the store's copy. It stays lost to any other owners, who
 // would otherwise read old data with no warning.
 pub fn Layer.restart(edit self, task: Task, page: Page, source: Source) fails Fault uses Memory {
+  claim if not (old self).owns(task, page) {
+    fails :not_owner
+  } else if not (old self).is_lost(page) {
+    fails :not_lost
+  } else if (old self).available_frames() <= 0 {
+    fails :out_of_memory
+  } else if source is :stored and Memory.load(page) returned false {
+    fails :load_failed
+  } else {
+    succeeds
+  }
+
+  claim if succeeds {
+    @can_use(task, page) and @frame_of(page) is not none and @clean_copy(page) == source
+  }
+
+  claim @changes_only(old self, if succeeds { page } else { none })
+    and @has_same_owners(old self, page)
+  claim if fails { @frames.is_same_as(old @frames) }
+  claim if (old @frames).has_sound_spare() { @new_frames_are_sound(old self) }
+
+  // It uses up one available frame, and leaves those that are held back or that waiting pages need.
+  claim @available_frames() == old @available_frames() - Int(succeeds)
+  claim if succeeds { @frames.free_count() >= @budget_left() + @waiting_count }
+
+  // No other task can read what the page went back to.
+  claim every other: Task {
+    if other != task and (old self).is_lost_to(other, page) { @is_lost_to(other, page) }
+  }
+
+  claim if succeeds { @latest.get(page) == (old self).data_from(source, page) }
+  claim every other: Page {
+    if not (old self).is_lost(other) { @latest.get(other) == (old @latest).get(other) }
+  }
+
   if not @owns(task, page) { fail :not_owner }
   if @pages[Int(page)].place is not :lost { fail :not_lost }
   if @available_frames() == 0 { fail :out_of_memory }
@@ -463,7 +498,7 @@ pub inline fn Layer.touch(edit self, task: Task, page: Page, access: Access) -> 
 pub fn Layer.save(edit self, task: Task, page: Page) fails Fault uses Memory {
   // The page only gains a clean copy if the store took it, from the page's own frame.
   claim if succeeds {
-    @owns(task, page)
+    @can_use(task, page)
       and @clean_copy(page) == :stored
       and ((old self).clean_copy(page) == :stored
         or (@frame_of(page) is some(own) and Memory.save(page, own) returned true))
@@ -475,7 +510,7 @@ pub fn Layer.save(edit self, task: Task, page: Page) fails Fault uses Memory {
     @frame_of(page) == own and (succeeds or Memory.save(page, own) returned false)
   }
 
-  claim before Memory.save(saved, _) { saved == page and (old self).owns(task, page) }
+  claim before Memory.save(saved, _) { saved == page and (old self).can_use(task, page) }
   claim @changes_only(old self, if (old self).owns(task, page) { page } else { none })
     and @has_same_owners(old self, page)
   claim @is_lost(page) == (old self).is_lost(page)
