@@ -2,8 +2,8 @@
 A memory layer for computers that can't be restarted for every memory fault. It decodes each error
 report into a bank, row and column, works out whether one cell or a whole line is failing, and moves
 the endangered pages within a retirement budget. After an uncorrectable error, a page is reloaded if
-it has a clean copy, and otherwise each of its owners faults on touching it. Pages that a short budget
-leaves in faulty frames can be listed, and rescued later.
+it has a clean copy, and otherwise each of its owners faults on touching it. An owner can restart a
+lost page, and pages that a short budget leaves in faulty frames can be listed, and rescued later.
 
 ## Using it
 Add it with `stet add PATH airport/retire`. A `Machine` is the layer on top of simulated memory:
@@ -35,6 +35,38 @@ page 7 still holds 42
 ```
 demo/main.stet also shows a reload and a lost page. Build it with
 `stet build demo/main.stet -o tmp/demo`, and run `tmp/demo`.
+
+### Restarting a lost page
+A task that loses a page can go back to its last save, or to zeros, without giving up the page's number:
+
+```stet
+import airport/retire/geometry { Geometry, Shape }
+import airport/retire/machine { Machine }
+
+fn main() {
+  var machine = Machine(Geometry(Shape { banks: 2, rows: 128, columns: 512 }), budget: 0)
+  machine.map(task: 1, page: 7)
+  machine.write(task: 1, page: 7, offset: 0, value: 42)
+  machine.save(task: 1, page: 7)
+  machine.write(task: 1, page: 7, offset: 0, value: 43)
+
+  machine.dram.flip(0, :uncorrectable)
+  value = machine.read(task: 1, page: 7) catch :lost {
+    machine.restart(task: 1, page: 7, source: :stored)
+    machine.read(task: 1, page: 7)
+  }
+
+  Console.print("page 7 holds {value}")
+}
+```
+```text
+page 7 holds 42
+```
+If the restart is refused, the task still owns the lost page, and can try again.
+
+A shared page only comes back for the task that restarts it. Its other owners are *cut off*: they go on
+faulting with `:lost`, so that none reads old data unawares. To use the restarted page, such a task
+unmaps it, and an owner shares it again.
 
 ### Rescuing the pages that are left at risk
 Once the budget is spent, a report leaves pages in faulty frames. A rescue moves them, and needs only
@@ -87,6 +119,7 @@ bench/main.stet does, and use a `Layer` (retire.stet) directly:
 | `share`, `unmap`, `end_task` | Add and remove a page's owners. |
 | `touch(task, page, :read)` | Returns the page's frame, or fails with a `Fault`. Call it for every access, with `:write` for a write. |
 | `save(task, page)` | Stores the page, so that it has a clean copy until it's next written. |
+| `restart(task, page, source)` | Starts a lost page again from `:zeros` or the `:stored` copy, which is then its clean copy until it's next written. It uses up one available frame, as `map` does. It fails with the first that applies of `:not_owner`, `:not_lost` (as for a page that's waiting), `:out_of_memory` and `:load_failed`. |
 | `report(report)` | Acts on an error, and returns an `Outcome`. Hand over each report before your next call, or it may harm the frame's next page. |
 | `pages_at_risk()` | Lists each page whose frame has a bad cell or is on a condemned line, with its `frame`, its `owners` in order and `has_clean_copy`. Those with no clean copy come first, and each group is in order of frame. |
 | `rescue(limit)` | Takes up to `limit` steps, and returns a `Rescue`. It fails with `NegativeLimit` if that's below 0. |
@@ -97,7 +130,8 @@ An `Outcome` has the diagnosis, the frames `retired`, the pages `moved`, `reload
 place of `at_risk` it has `still_at_risk`, which counts those pages in the whole memory.
 
 All tasks use one set of page numbers, and the store keeps a page's copy after it's unmapped. Any task
-may map any stored page, so guarding page numbers is your job.
+may map any stored page, and a restart gets the store's copy whoever saved it, so guarding page numbers
+is your job.
 
 By default, two errors in one cell retire its frame, and errors in three different cells of a row or
 a column condemn that line, if they come within a day. `Thresholds` changes those. The history is a
@@ -131,7 +165,7 @@ These hold for every shape of memory, every setting and any order of calls to a 
 - A report retires every frame of that cell or line, unless the budget is spent, or the frame has a
   page and no sound frame is free. The page is moved to a sound frame, unless it turns out to be
   unreadable.
-- No call maps or reloads a page into a frame with a known fault and leaves a sound frame free.
+- No call maps, restarts or reloads a page into a frame with a known fault and leaves a sound frame free.
 - A corrected error never takes the number of retired frames past the budget.
 - If a sound frame is still free after a report, a short budget went first to the page in the
   reported frame, then to pages with no clean copy, then to clean pages, and only then to free frames.
@@ -139,23 +173,33 @@ These hold for every shape of memory, every setting and any order of calls to a 
 
 **Damage**
 - An uncorrectable error retires its frame, and the page there is lost just if it had no clean copy.
-  The only other way to lose a page is to find it unreadable during a move, with no clean copy.
+  Otherwise a page is only lost if a move finds it unreadable and it has no clean copy, or if it's given
+  up by every owner that isn't cut off.
 - A damaged page with a clean copy is reloaded at once, unless the store refused it or no frame at
   all was free. It then waits, and the first touch that finds any frame free and the store up
-  reloads it. `map` never takes a frame that a waiting page needs.
-- Every owner of a lost page faults on touching it, for as long as they own it. The owners of a page
-  that's in a frame never fault on touching it, and any other task always does.
+  reloads it, unless that task is cut off. `map` never takes a frame that a waiting page needs.
+- Every owner of a lost page faults on touching it, until that owner restarts it or gives it up. The
+  owners of a page that's in a frame never fault on touching it, unless they're cut off, and any other
+  task always does. Only a restart cuts an owner off.
 
 **Pages and their data**
-- The frame that `touch` returns holds what the page was mapped with or last written with, through
+- The frame that `touch` returns holds what the page was last mapped, restarted or written with, through
   any moves and reloads. So does the page's clean copy, while it has one.
-- Touching a page for writing ends its clean copy, and only a save that the store accepted gives it
-  another.
+- Touching a page for writing ends its clean copy, and only a save that the store accepted, or a
+  restart, gives it another.
 - `map`, `share` and `unmap` are refused just for the reasons that their faults name. A page that's
-  in a frame can be saved by any owner, unless the memory refuses.
+  in a frame can be saved by any owner that isn't cut off, unless the memory refuses.
 - Those calls and `touch` leave every other page and its owners alone, and `end_task` gives up just
   that task's shares. A report changes no page's owners, and only disturbs a page whose frame it
   retires.
+
+**Restarts**
+- A restart is refused just for the four reasons above, in that order. It then changes no page, owner or
+  frame, nor the order in which free frames are handed out.
+- Otherwise the task can use the page at once. It holds what the task chose, which is its clean copy,
+  and it has the same owners. It's still lost to all of the others.
+- It uses up one available frame, and leaves enough free for those that are held back and for every
+  waiting page. It changes no other page, retires nothing, and leaves the budget and the history alone.
 
 **Outcomes**
 - An outcome lists just the frames that its report retired, and just the pages that it put in new
@@ -199,6 +243,8 @@ overflows.
   of 1 to 64 frames with random thresholds, budgets and numbers of pages.
 - `Machine.rescue`, which hands over queued reports before and after the rescue, and then counts the
   pages at risk. Rescues, raises and the list are compared with a plain model in such random runs.
+- `Machine.restart`, which hands over queued reports first. It's compared with that model too, on pages
+  that are shared, lost and restarted many times.
 - That a `Machine`'s calls give the same answers if a report was left in the memory's queue.
 - That `Geometry` lists a line's frames once and in order, and which fault it names in a bad shape.
 - The order of the lists in an outcome or a rescue, their text, and the order of a page's owners.
@@ -217,7 +263,7 @@ On one core of a busy x86-64 machine, it takes about:
 
 | | |
 |-|-:|
-| Mapping a page | 10 ns |
+| Mapping or restarting a page | 10 ns |
 | Touching pages in order, or at random | 7 ns, or 50 ns |
 | A report that changes nothing | 30 to 250 ns |
 | Condemning a column of 65,536 frames, apart from copying its pages | 15 ms |
