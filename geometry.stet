@@ -99,8 +99,6 @@ pub fn Geometry.new(shape: Shape) -> Geometry fails BadShape {
   page_bits = exponent(shape.page_bytes, word_bits, address_bits) else fail :page_bytes
   if address_bits - page_bits > 32 { fail :too_large }
 
-  proof { shift_of_sum(bank_bits + row_bits, column_bits) }
-
   hash_mask = if shape.hashes_banks { u16((1 << bank_bits) - 1) } else { 0 }
   Geometry { bank_bits, row_bits, column_bits, burst_bits, page_bits, hash_mask }
 }
