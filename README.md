@@ -138,7 +138,8 @@ a column condemn that line, if they come within a day. `Thresholds` changes thos
 table of the 64 cells that erred most recently. NOTES.md has the finer rules.
 
 ## What's proved
-These hold for every shape of memory, every setting and any order of calls to a `Layer`.
+These hold for every shape of memory, every setting and any order of calls to a `Layer`. A frame is
+*faulty* if the layer has found a bad cell in it or condemned a line through it, and *sound* otherwise.
 
 **Addresses**
 - `Geometry` accepts just the shapes whose numbers are powers of two within its limits.
@@ -154,7 +155,7 @@ These hold for every shape of memory, every setting and any order of calls to a 
   a line that's already condemned aren't recorded.
 - The history keeps the 64 cells that were recorded last, only a report changes it, and recording
   allocates nothing.
-- A line is only condemned if a different cell on it was reported earlier. So one cell never
+- A line is only condemned if a different cell on it was reported earlier. So one cell alone never
   condemns a line, however often it errs.
 
 **Retirement**
@@ -162,9 +163,9 @@ These hold for every shape of memory, every setting and any order of calls to a 
   have the same frame.
 - A report only retires the frames of the bad cell or the condemned line, and a frame with an
   uncorrectable error. A rescue only retires faulty frames, and no other call retires any.
-- A report retires every frame of that cell or line, unless the budget is spent, or the frame has a
-  page and no sound frame is free. The page is moved to a sound frame, unless it turns out to be
-  unreadable.
+- The report that finds a bad cell or condemns a line retires each of its frames, unless the budget is
+  spent, or the frame has a page and no sound frame is free. The page is moved to a sound frame, unless
+  it turns out to be unreadable. Later corrected errors on that line retire nothing.
 - No call maps, restarts or reloads a page into a frame with a known fault and leaves a sound frame free.
 - A corrected error never takes the number of retired frames past the budget.
 - If a sound frame is still free after a report, a short budget went first to the page in the
@@ -187,25 +188,29 @@ These hold for every shape of memory, every setting and any order of calls to a 
   any moves and reloads. So does the page's clean copy, while it has one.
 - Touching a page for writing ends its clean copy, and only a save that the store accepted, or a
   restart, gives it another.
-- `map`, `share` and `unmap` are refused just for the reasons that their faults name. A page that's
-  in a frame can be saved by any owner that isn't cut off, unless the memory refuses.
+- `map`, `share` and `unmap` are refused just for the reasons that their faults name, and `share` also
+  fails as `:lost` if either task is cut off. A page that's in a frame can be saved by any owner that
+  isn't cut off, unless the memory refuses.
 - Those calls and `touch` leave every other page and its owners alone, and `end_task` gives up just
   that task's shares. A report changes no page's owners, and only disturbs a page whose frame it
   retires.
 
 **Restarts**
-- A restart is refused just for the four reasons above, in that order. It then changes no page, owner or
-  frame, nor the order in which free frames are handed out.
-- Otherwise the task can use the page at once. It holds what the task chose, which is its clean copy,
-  and it has the same owners. It's still lost to all of the others.
-- It uses up one available frame, and leaves enough free for those that are held back and for every
-  waiting page. It changes no other page, retires nothing, and leaves the budget and the history alone.
+- A restart is refused just if the task doesn't own the page, the page isn't lost, no frame is available
+  or the store can't supply the page. The fault names the first of those that applies.
+- A refused restart changes no page or owner, nor which frames are free or the order they're handed out in.
+- After a restart, the task can use the page at once. The page holds zeros or the store's copy, as the
+  task chose, and that's its clean copy. Any other owners still own it, but are cut off.
+- A restart uses up one available frame. That leaves a free frame for each one left in the budget, and
+  for each waiting page.
+- A restart changes no other page, retires nothing, and leaves the budget and the history alone.
 
 **Outcomes**
 - An outcome lists just the frames that its report retired, and just the pages that it put in new
-  frames (with both frames), left waiting or lost, each once. `at_risk` has just the pages that are
-  still on that report's bad cell or condemned line, and `harmed()` has just the owners of the lost
-  pages.
+  frames (with both frames), left waiting or lost, each once. `harmed()` has just the owners of the
+  lost pages.
+- `at_risk` has just the pages that are left on the cell or line that this report found to be failing.
+  It's empty for an error on a line that was condemned earlier, even if pages are still there.
 
 **Rescues and raises**
 - `pages_at_risk()` has just the pages that are in faulty frames, each once and in the order above,
@@ -219,8 +224,8 @@ These hold for every shape of memory, every setting and any order of calls to a 
 - Unless it finds a frame unreadable, it never retires past the budget, and never changes how many
   pages can be mapped.
 - It takes no more steps than its limit. If it takes fewer, then either a page is at risk and no sound
-  frame is free, or no page is at risk and the budget or the faulty frames have run out. Just a
-  negative limit is refused, and neither that nor 0 changes anything.
+  frame is free, or no page is at risk and the budget or the faulty frames have run out. It's refused
+  just if the limit is negative. With a limit of 0 or less, it changes nothing.
 - Its result lists just the frames that it retired, and just the pages that it put in new frames, left
   waiting or lost, each once. It names just the owners of the lost pages as harmed, and counts the
   pages still at risk.
@@ -234,6 +239,13 @@ overflows.
 - They assume that your `Memory` does what memory.stet says, and contents.stet spells that out. They
   also assume that a task only uses a frame for the one access that it touched it for, that nothing
   else writes to the frames or the store, and that every uncorrectable error is reported.
+- They say that a diagnosis follows the thresholds, and not that it's the true fault. Errors that have
+  condemned one line still count against the lines that cross it. So after two columns fail, one more
+  corrected error can condemn a healthy row, and likewise with rows and columns swapped.
+- They say that `:stored` gives a `map` or a `restart` whatever the store then holds, and not that this
+  is the task's last save. It may be an earlier task's save, or what a failed save left behind.
+- They count the frames that are kept free for the budget and for waiting pages, and don't say that
+  those are sound.
 - They're about the `Layer`, and don't cover `Machine` or the simulated memory.
 - They don't say that a call ends, how long it takes, or that the computer has room for the tables.
 
@@ -245,6 +257,8 @@ overflows.
   pages at risk. Rescues, raises and the list are compared with a plain model in such random runs.
 - `Machine.restart`, which hands over queued reports first. It's compared with that model too, on pages
   that are shared, lost and restarted many times.
+- That the layer leaves a page's last save alone once the page is written, lost or unmapped, so that a
+  `restart` or a `map` gets it back.
 - That a `Machine`'s calls give the same answers if a report was left in the memory's queue.
 - That `Geometry` lists a line's frames once and in order, and which fault it names in a bad shape.
 - The order of the lists in an outcome or a rescue, their text, and the order of a page's owners.
