@@ -559,3 +559,48 @@ test "a machine hands over queued reports before a restart" {
   machine.restart(1, 0, :stored)
   expect machine.read(1, 0) == 42
 }
+
+// Like `hit`, but the memory has the error, and a scrub finds it.
+fn flip_and_scrub(edit machine: Machine, page: Page) {
+  frame = machine.layer.frame_of(page) else panic("the page is in a frame")
+  machine.dram.flip(machine.dram.geometry.start_of(frame), :uncorrectable)
+  machine.scrub(frame)
+}
+
+test "a restart only gets an earlier page's save if this page was mapped from the store" {
+  var machine = large(budget: 0, count: 1)
+  machine.save(1, 0)
+  machine.layer.end_task(1)
+  machine.map(2, 0)
+  machine.write(2, 0, 0, 7)
+  flip_and_scrub(edit machine, 0)
+  expect machine.restart(2, 0, :stored) fails :load_failed
+  expect machine.read(2, 0) fails :lost
+  expect machine.layer.available_frames() == 255
+
+  machine.layer.unmap(2, 0)
+  machine.map(2, 0, :stored)
+  expect machine.read(2, 0) == 42
+  machine.write(2, 0, 0, 7)
+  flip_and_scrub(edit machine, 0)
+  machine.restart(2, 0, :stored)
+  expect machine.read(2, 0) == 42
+}
+
+test "a page's save outlasts the owner that made it, a failed save and a restart from zeros" {
+  var machine = large(budget: 0, count: 1)
+  machine.layer.share(1, 0, 2)
+  machine.save(2, 0)
+  machine.layer.end_task(2)
+  machine.write(1, 0, 0, 43)
+  machine.dram.is_store_down = true
+  expect machine.save(1, 0) fails :save_failed
+  machine.dram.is_store_down = false
+
+  flip_and_scrub(edit machine, 0)
+  machine.restart(1, 0, :zeros)
+  machine.write(1, 0, 0, 44)
+  flip_and_scrub(edit machine, 0)
+  machine.restart(1, 0, :stored)
+  expect machine.read(1, 0) == 42
+}
