@@ -52,6 +52,8 @@ data Owed {
   owners: Set<Task>,
   words: List<u64>,
   clean_copy: Source?,
+  // What an owner last saved, or else what the page was mapped with if that came from the store.
+  last_save: List<u64>?,
   is_lost: Bool = false,
   frame: Frame? = none,
   // The owners who lost the page, and weren't the one to restart it.
@@ -90,8 +92,14 @@ fn Run.obstacle(self, page: Page, source: Source?) -> Fault? {
   is_waiting = @pages.get(page) is some(owed) and not owed.is_lost
   room = if is_waiting { @free_frames() } else { @available_frames() }
   if room == 0 { return :out_of_memory }
-  is_loadable = source == :zeros or (@store.has(page) and not @machine.dram.is_store_down)
-  if is_loadable { none } else { :load_failed }
+  is_stored = @stored_words(page) is not none and not @machine.dram.is_store_down
+  if source == :zeros or is_stored { none } else { :load_failed }
+}
+
+// Anyone may map what's in the store, but a page that's mapped is only owed its own save.
+fn Run.stored_words(self, page: Page) -> List<u64>? {
+  if @pages.get(page) is some(owed) { return owed.last_save }
+  @store.get(page)
 }
 
 // Checks that an outcome follows the rules, and updates the record from it.
@@ -199,6 +207,7 @@ fn Run.try_request(edit self, task: Task, page: Page, edit rng: random.Rng) fail
       @machine.save(task, page)
       @pages[page].clean_copy = :stored
       @store[page] = @pages[page].words
+      @pages[page].last_save = @store[page]
     }
     13 | 14 => {
       other = Task(u32(rng.below(task_count)))
@@ -235,14 +244,16 @@ fn Run.map(edit self, task: Task, page: Page, source: Source) {
   expect fault == refusal
   if fault is none {
     words = @words_from(source, page)
-    @pages[page] = Owed { owners: Set.of([task]), words, clean_copy: source }
+    last_save = if source is :stored { @stored_words(page) } else { none }
+    @pages[page] = Owed { owners: Set.of([task]), words, clean_copy: source, last_save }
   }
 
   @settle(if fault is none { page } else { none })
 }
 
 fn Run.words_from(self, source: Source, page: Page) -> List<u64> {
-  if source is :zeros { List.filled(@setup.page_words(), u64(0)) } else { @store[page] }
+  if source is :zeros { return List.filled(@setup.page_words(), u64(0)) }
+  @stored_words(page) else panic("the request should have been refused")
 }
 
 fn Run.restart(edit self, task: Task, page: Page, source: Source) {
@@ -260,7 +271,8 @@ fn Run.restart(edit self, task: Task, page: Page, source: Source) {
   if fault is none {
     owners = @pages[page].owners
     cut_off = owners.difference(Set.of([task]))
-    @pages[page] = Owed { owners, words: @words_from(source, page), clean_copy: source, cut_off }
+    words = @words_from(source, page)
+    @pages[page] = Owed { ..@pages[page], words, clean_copy: source, is_lost: false, cut_off }
   }
 
   @settle(if fault is none { page } else { none })
@@ -587,6 +599,21 @@ test "restarts give nobody stale data, while tasks share pages and the memory fa
 
   run.check_owners()
   run.damage_every_page()
+}
+
+test "a restart gives only the page's own save, however often its number is reused" (seed: u32) {
+  var rng = random.new(seed)
+  var run = start(Setup { ..any_setup(:usual, edit rng), budget: 0 })
+  for _ in 0..300 {
+    task = Task(u32(rng.below(2)))
+    match rng.below(20) {
+      0 => run.machine.dram.is_store_down = rng.chance(0.3)
+      1 | 2 => run.end_task(task)
+      3..=5 => if run.machine.layer.frame_of(0) is some(frame) { run.damage(frame) }
+      6..=9 => run.restart(task, 0, if rng.chance(0.7) { :stored } else { :zeros })
+      else => run.use_page(task, 0, edit rng)
+    }
+  }
 }
 
 type Two = u32 where it < 2
