@@ -1,11 +1,7 @@
 # Notes
 
 ## Open questions about the spec
-- **What does a restart mean for a shared page's other owners?** The ticket doesn't say. If they got
-  the page back too, they'd read old data or zeros without ever faulting, against rules 3 and 4. So
-  here they're *cut off*: they still own the page, but it stays lost to them. To use the restarted
-  page, such a task unmaps it, and an owner shares it again. The alternatives are to let that task's
-  own restart join the page as it now is, or to refuse to restart a shared page.
+None.
 
 ## Rules that must always hold
 1. A retired frame is never handed out again, and no page stays in one.
@@ -13,7 +9,7 @@
 3. After an uncorrectable error, a page with a clean copy is reloaded. Otherwise every owner faults on
    touching it, until that owner itself restarts it, and no other task is harmed.
 4. A task reads what was last written to its page, or faults. It never gets stale or someone else's data.
-   Only its own restart takes its page back to zeros or to the store's copy.
+   Only its own restart takes its page back to zeros or to its copy in the store.
 5. Corrected errors never take the number of retired frames past the budget.
 6. The error history stays the same small size, however many reports arrive.
 7. The output names every page that was moved and every task that was harmed, and no others.
@@ -25,6 +21,8 @@
 11. A refused restart changes nothing.
 12. A restart changes no other page, and never takes a frame that's held back or that a waiting page
     needs. It retires nothing, and leaves the budget and the error history alone.
+13. A restart never gives a task what an earlier page of that number saved, unless its page was mapped
+    from the store.
 
 ## Other rules that a user would notice
 - A cell is one 8-byte word. Errors in different bytes of it are repeats of one cell.
@@ -68,8 +66,7 @@
 - An owner that's cut off is still listed among the page's owners, so it's named as harmed if an error
   loses the page again.
 - A `Memory` may spoil a page's earlier copy in a save that fails. The layer never reloads from that
-  copy, but a later `map` or `restart` with `:stored` gets whatever the store supplies. That may also
-  have been saved by a task that had the page's number earlier.
+  copy, but a later `map` or `restart` with `:stored` gets whatever the store supplies.
 - A `Machine` keeps every outcome until `take_outcomes` is called.
 - A report is about whichever page has that frame when it reaches the layer. A `Machine` hands over any
   queued reports before it maps, restarts, reads, writes, saves or rescues, even if it then refuses the

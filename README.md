@@ -64,6 +64,10 @@ page 7 holds 42
 ```
 If the restart is refused, the task still owns the lost page, and can try again.
 
+A restart from the store needs a copy that belongs to this page. It has one if it was mapped from the
+store, or if any owner has saved it since it was mapped. Otherwise the restart fails with `:load_failed`.
+A restart from zeros or a failed save doesn't take that copy away.
+
 A shared page only comes back for the task that restarts it. Its other owners are *cut off*: they go on
 faulting with `:lost`, so that none reads old data unawares. To use the restarted page, such a task
 unmaps it, and an owner shares it again.
@@ -130,8 +134,7 @@ An `Outcome` has the diagnosis, the frames `retired`, the pages `moved`, `reload
 place of `at_risk` it has `still_at_risk`, which counts those pages in the whole memory.
 
 All tasks use one set of page numbers, and the store keeps a page's copy after it's unmapped. Any task
-may map any stored page, and a restart gets the store's copy whoever saved it, so guarding page numbers
-is your job.
+may map any stored page, so guarding page numbers is your job.
 
 By default, two errors in one cell retire its frame, and errors in three different cells of a row or
 a column condemn that line, if they come within a day. `Thresholds` changes those. The history is a
@@ -198,6 +201,8 @@ These hold for every shape of memory, every setting and any order of calls to a 
 **Restarts**
 - A restart is refused just if the task doesn't own the page, the page isn't lost, no frame is available
   or the store can't supply the page. The fault names the first of those that applies.
+- The store can't supply the page for a restart just if it refuses, or if the page wasn't mapped from it
+  and hasn't been saved since it was mapped.
 - A refused restart changes no page or owner, nor which frames are free or the order they're handed out in.
 - After a restart, the task can use the page at once. The page holds zeros or the store's copy, as the
   task chose, and that's its clean copy. Any other owners still own it, but are cut off.
@@ -243,7 +248,7 @@ overflows.
   condemned one line still count against the lines that cross it. So after two columns fail, one more
   corrected error can condemn a healthy row, and likewise with rows and columns swapped.
 - They say that `:stored` gives a `map` or a `restart` whatever the store then holds, and not that this
-  is the task's last save. It may be an earlier task's save, or what a failed save left behind.
+  is the page's last save. It may be what a failed save left behind.
 - They count the frames that are kept free for the budget and for waiting pages, and don't say that
   those are sound.
 - They're about the `Layer`, and don't cover `Machine` or the simulated memory.

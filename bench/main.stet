@@ -85,7 +85,7 @@ fn time_restarts(geometry: Geometry) {
   var layer = Layer(geometry, budget: 0)
   pages = layer.available_frames() / 2
   for n in 0..pages {
-    layer.map(owner(n), Page(u32(n)))
+    layer.map(owner(n), Page(u32(n)), :stored)
     address = geometry.start_of(layer.touch(owner(n), Page(u32(n)), :write))
     _ = layer.report(Report { address, severity: :uncorrectable, at: n * 25h })
   }
