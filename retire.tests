@@ -1,4 +1,4 @@
-import ./geometry { Column, Row, Shape }
+import ./geometry { Cell, Column, Line, Row, Shape }
 import ./machine { Machine }
 import ./memory { Severity }
 
@@ -603,4 +603,82 @@ test "a page's save outlasts the owner that made it, a failed save and a restart
   flip_and_scrub(edit machine, 0)
   machine.restart(1, 0, :stored)
   expect machine.read(1, 0) == 42
+}
+
+fn row(n: u32) -> Line { :row(Row { bank: 0, row: n }) }
+fn column(n: u16) -> Line { :column(Column { bank: 0, column: n }) }
+
+fn address_of(machine: Machine, row: u32, column: u16) -> Int {
+  machine.dram.geometry.encode(Cell { bank: 0, row, column }) else panic("it's in the memory")
+}
+
+fn all_frames(machine: Machine) -> List<Frame> {
+  List.filled_by(machine.dram.geometry.frame_count(), n => Frame(u32(n)))
+}
+
+fn retired_frames(machine: Machine) -> List<Frame> {
+  all_frames(machine).filter(frame => machine.layer.is_retired(frame))
+}
+
+// Scrubs each frame that isn't retired, in order.
+fn patrol(edit machine: Machine) -> List<Outcome> {
+  for frame in all_frames(machine) {
+    if not machine.layer.is_retired(frame) { machine.scrub(frame) }
+  }
+
+  machine.take_outcomes()
+}
+
+fn condemned(outcomes: [Outcome]) -> List<Line> {
+  outcomes.filter_map(outcome => if outcome.diagnosis is :line(line) { line } else { none })
+}
+
+test "three failing rows don't condemn a column" {
+  var machine = large(budget: 16, count: 200)
+  for line in [row(10), row(50), row(90)] {
+    machine.dram.now += 1h
+    machine.dram.damage(:line(line), :corrected)
+    expect condemned(patrol(edit machine)) == [line]
+  }
+
+  expect retired_frames(machine) == [Frame(20), 21, 100, 101, 180, 181]
+  expect machine.layer.budget_left() == 10 and machine.layer.pages_at_risk().is_empty()
+  machine.dram.damage(:line(row(90)), :uncorrectable)
+  expect machine.read(1, 181) == 42
+}
+
+test "two failing columns don't help to condemn a row" {
+  var machine = Machine(Geometry(Shape { banks: 2, rows: 128, columns: 1024 }), 300)
+  for line in [column(5), column(300)] { machine.dram.damage(:line(line), :corrected) }
+  expect condemned(patrol(edit machine)) == [column(5), column(300)]
+  expect machine.layer.retired_count() == 256
+
+  for n in [u16(900), 901, 902] {
+    machine.dram.flip(address_of(machine, 1, n), :corrected)
+    [outcome] = patrol(edit machine) else panic("one report")
+    if n < 902 {
+      expect outcome.diagnosis == :isolated and outcome.retired.is_empty()
+    } else {
+      expect outcome.diagnosis == :line(row(1)) and outcome.retired.sorted() == [Frame(6), 7]
+    }
+  }
+}
+
+test "the error that condemns a row doesn't count toward its column, but the others there do" {
+  var machine = large(budget: 16, count: 0)
+  cells: List<(u32, u16)> = [(10, 5), (20, 5), (30, 6), (30, 7), (30, 5)]
+  addresses = cells.map(cell => address_of(machine, cell.0, cell.1))
+  expect tell_corrected(edit machine, addresses).diagnosis == :line(row(30))
+
+  repeat = tell(edit machine, address_of(machine, 10, 5), :corrected)
+  expect repeat.diagnosis == :cell and repeat.retired == [Frame(20)]
+  expect tell(edit machine, address_of(machine, 40, 5), :corrected).diagnosis == :line(column(5))
+}
+
+test "an earlier error still counts if it only shares a frame with a condemned line" {
+  var machine = large(budget: 0, count: 0)
+  cells: List<(u32, u16)> = [(1, 6), (1, 7), (10, 5), (20, 5), (30, 5)]
+  addresses = cells.map(cell => address_of(machine, cell.0, cell.1))
+  expect tell_corrected(edit machine, addresses).diagnosis == :line(column(5))
+  expect tell(edit machine, address_of(machine, 1, 300), :corrected).diagnosis == :line(row(1))
 }
