@@ -36,6 +36,7 @@ pub type History {
   columns: [u16; table_size] = [0; table_size],
   entries: [Entry; table_size] = [Entry { bank: 0, last_at: 0s, count: 0 }; table_size],
   pub readonly size: Size = 0,
+  condemned: ProofOnly<SpecSet<Line>> = proof_only(SpecSet()),
 } where size <= table_size
   claim every i in 0..@size {
     every j in 0..i { @cell(i) != @cell(j) }
@@ -47,6 +48,7 @@ pub spec fn History.cell(self, i: Int) -> Cell {
 
 pub fn History.new(thresholds: Thresholds) -> History {
   claim result.size == 0 and result.follows(thresholds)
+  claim every line: Line { not result.is_condemned(line) }
 
   History { thresholds }
 }
@@ -54,14 +56,14 @@ pub fn History.new(thresholds: Thresholds) -> History {
 // Records an error, and says what it shows. If the table is full, the cell that was reported
 // longest ago is forgotten.
 pub fn History.record(edit self, cell: Cell, at: Duration) -> Diagnosis {
+  proved require not @is_on_condemned_line(cell)
+
   claim never allocates
   claim result == (old self).diagnosis(cell, at) and @has_recorded(old self, cell, at)
+  claim identical(@condemned, old @condemned)
 
   // A line is only condemned on the evidence of this cell and a different one that was reported.
-  claim if result is :line(line) {
-    line.has(cell)
-      and any i in 0..old @size { (old self).cell(i) != cell and line.has((old self).cell(i)) }
-  }
+  claim if result is :line(line) { line.has(cell) and (old self).has_other_evidence(line, cell) }
 
   claim every i in 0..@size {
     @cell(i) == cell or any j in 0..old @size { (old self).cell(j) == @cell(i) }
@@ -132,6 +134,18 @@ pub fn History.record(edit self, cell: Cell, at: Duration) -> Diagnosis {
   if count >= @thresholds.repeats { :cell } else { :isolated }
 }
 
+// Stops the errors in a line's cells from counting toward any other line.
+pub fn History.condemn(edit self, line: Line) {
+  claim every each: Line {
+    @is_condemned(each) == (each == line or (old self).is_condemned(each))
+  }
+
+  claim @thresholds == old @thresholds and @size == old @size
+  claim every i in 0..@size { @has_same_record(i, old self, i) }
+
+  @condemned = proof_only(@condemned.with_key(line))
+}
+
 // Returns a bit for each place in the table, whether or not it's in use, and whatever its bank.
 simd fn History.same_row_or_column(self, cell: Cell) -> u64 {
   masks.bitmask_x64(i => @rows[i] == cell.row) | masks.bitmask_x64(i => @columns[i] == cell.column)
@@ -148,6 +162,19 @@ fn put_first<T: Plain>(edit items: [T], slot: Size, item: T) {
 // The claims above are written in terms of these definitions, which are never compiled.
 
 pub spec fn History.follows(self, thresholds: Thresholds) -> Bool { @thresholds == thresholds }
+
+pub spec fn History.is_condemned(self, line: Line) -> Bool { @condemned.has(line) }
+
+pub spec fn History.is_on_condemned_line(self, cell: Cell) -> Bool {
+  @is_condemned(cell.whole_row()) or @is_condemned(cell.whole_column())
+}
+
+// Whether another cell of the line has had an error that no condemned line explains.
+pub spec fn History.has_other_evidence(self, line: Line, cell: Cell) -> Bool {
+  any i in 0..@size {
+    @cell(i) != cell and line.has(@cell(i)) and not @is_on_condemned_line(@cell(i))
+  }
+}
 
 // What the thresholds make of another error.
 pub spec fn History.diagnosis(self, cell: Cell, at: Duration) -> Diagnosis {
@@ -169,9 +196,14 @@ pub spec fn History.has_recorded(self, before: History, cell: Cell, at: Duration
     and @entries[0].last_at == at
     and Int(@entries[0].count) == min(before.repeats(cell, at), @thresholds.repeats)
     and every i in 1..@size {
-      was = if i <= (known else table_size) { i - 1 } else { i }
-      @cell(i) == before.cell(was) and @entries[i] == before.entries[was]
+      @has_same_record(i, before, if i <= (known else table_size) { i - 1 } else { i })
     }
+}
+
+spec fn History.has_same_record(self, i: Int, before: History, was: Int) -> Bool {
+  @cell(i) == before.cell(was)
+    and @entries[i].last_at == before.entries[was].last_at
+    and @entries[i].count == before.entries[was].count
 }
 
 spec fn History.find(self, cell: Cell) -> Int? {
@@ -183,13 +215,18 @@ spec fn History.repeats(self, cell: Cell, at: Duration) -> Int {
   if @find(cell) is some(i) and @is_recent(i, at) { Int(@entries[i].count) + 1 } else { 1 }
 }
 
-// How many different cells of a line have erred within the window, counting this one.
+// How many different cells of a line have erred within the window, counting this one, and leaving
+// out any that are on a condemned line.
 spec fn History.cells_on(self, line: Line, cell: Cell, at: Duration) -> Int {
   1 + range_list(0, table_size).count(i => @is_neighbor(i, line, cell, at))
 }
 
 spec fn History.is_neighbor(self, i: Int, line: Line, cell: Cell, at: Duration) -> Bool {
-  0 <= i < @size and @cell(i) != cell and line.has(@cell(i)) and @is_recent(i, at)
+  0 <= i < @size
+    and @cell(i) != cell
+    and line.has(@cell(i))
+    and @is_recent(i, at)
+    and not @is_on_condemned_line(@cell(i))
 }
 
 spec fn History.is_recent(self, i: Int, at: Duration) -> Bool {

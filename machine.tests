@@ -432,7 +432,11 @@ test "each report retires just what it should" (seed: u32) {
     expect outcome.diagnosis == diagnosis
 
     endangered = run.endangered_by(outcome)
-    if outcome.diagnosis is :line(_) { condemned.add_all(endangered) }
+    if outcome.diagnosis is :line(line) {
+      history.condemned.push(line)
+      condemned.add_all(endangered)
+    }
+
     faulty.add_all(endangered)
     in_use = run.frames_in_use()
 

@@ -1,10 +1,14 @@
 // Slow, plain versions of the package's rules, for other tests to compare it with.
 
-import ./geometry { Cell, Column, Row }
+import ./geometry { Cell, Column, Line, Row }
 import ./history { Diagnosis, Thresholds }
 
 // Keeps every time at which a cell erred, for the 64 cells that erred last. The newest is last.
-pub data PlainHistory { thresholds: Thresholds, cells: List<(Cell, List<Duration>)> = [] }
+pub data PlainHistory {
+  thresholds: Thresholds,
+  cells: List<(Cell, List<Duration>)> = [],
+  condemned: List<Line> = [],
+}
 
 pub fn PlainHistory.record(edit self, cell: Cell, at: Duration) -> Diagnosis {
   window = @thresholds.window
@@ -17,6 +21,7 @@ pub fn PlainHistory.record(edit self, cell: Cell, at: Duration) -> Diagnosis {
   recent = @cells
     .filter(((other, its)) => other.bank == cell.bank and (at - its[its.size - 1]).abs() <= window)
     .map(((other, _)) => other)
+    .filter(other => not @condemned.any(line => line.has(other)))
   if @cells.size > 64 { _ = @cells.remove(0) }
 
   if recent.count(other => other.row == cell.row) >= @thresholds.cells {

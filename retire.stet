@@ -12,7 +12,7 @@ part rescue, proofs/steps
 import bitset { BitSet }
 import ./contents { Contents, Data }
 import ./frames { Frames, Health }
-import ./geometry { Frame, Geometry }
+import ./geometry { Cell, Frame, Geometry, Line }
 import ./history { History }
 import ./memory { Memory, Page, Report, Severity }
 import ./outcome { Actions, Loss, Move, Outcome, Rescue }
@@ -160,6 +160,15 @@ pub type Layer {
     @urgent.has(Int(frame)) == (not @frames.is_sound(frame) and @holds_only_copy(frame))
   }
 
+  // So no error on a condemned line reaches the history.
+  claim every cell: Cell {
+    every frame: Frame {
+      if @history.is_on_condemned_line(cell) and @geometry.holds(frame, cell) {
+        @frames.is_condemned(frame)
+      }
+    }
+  }
+
   // There's a free frame for each one that the budget may yet retire. Until it's spent, there's
   // also one for each page that's waiting.
   claim @frames.available() >= if @frames.budget_left() > 0 { @waiting_count } else { 0 }
@@ -218,7 +227,9 @@ pub fn Layer.new(
   }
 
   claim if succeeds {
-    result.history.size == 0 and result.history.follows(thresholds)
+    result.history.size == 0
+      and result.history.follows(thresholds)
+      and every line: Line { not result.history.is_condemned(line) }
   }
 
   claim if succeeds {
@@ -570,12 +581,18 @@ pub fn Layer.report(edit self, report: Report) -> Outcome fails OutsideMemory us
     }
   }
 
-  // A line is only condemned if a different cell on it was reported earlier.
-  claim if succeeds and result.diagnosis is :line(line) {
-    any i in 0..old @history.size {
-      @geometry.decode(report.address) != (old @history).cell(i)
-        and line.has((old @history).cell(i))
+  claim if succeeds {
+    every line: Line {
+      @history.is_condemned(line)
+        == ((old @history).is_condemned(line) or result.diagnosis == :line(line))
     }
+  }
+
+  // A line is only condemned if a different cell on it was reported earlier, and neither cell is on
+  // a line that's already condemned.
+  claim if succeeds and result.diagnosis is :line(line) {
+    (old @history).has_other_evidence(line, result.cell)
+      and not (old @history).is_on_condemned_line(result.cell)
   }
 
   claim if report.severity is :corrected { @is_within_budget(old self) }
@@ -697,6 +714,7 @@ pub fn Layer.report(edit self, report: Report) -> Outcome fails OutsideMemory us
   spec found = Outcome { cell, severity, diagnosis }
   prove every each: Frame { endangered.has(each) == @is_endangered(each, found) }
   @mark(endangered, if diagnosis is :cell { :bad_cell } else { :bad_line })
+  if diagnosis is :line(line) { @history.condemn(line) }
 
   var done = Actions {}
   prove endangered.is_empty() or endangered.has(frame)
