@@ -23,13 +23,15 @@ None.
     needs. It retires nothing, and leaves the budget and the error history alone.
 13. A restart never gives a task what an earlier page of that number saved, unless its page was mapped
     from the store.
+14. Errors in a condemned line's cells never help to condemn another line.
 
 ## Other rules that a user would notice
 - A cell is one 8-byte word. Errors in different bytes of it are repeats of one cell.
 - Uncorrectable errors count as evidence of a failing line, as corrected ones do, even in a frame
   that's already retired. Errors in the frames of a condemned line don't.
-- If one error completes both a row and a column, the row is condemned. The column's next error
-  condemns the column.
+- If one error completes both a row and a column, the row is condemned. That error then no longer
+  counts toward the column.
+- A condemned line's cells keep their places in the history, until newer cells push them out.
 - Reports may come out of order. A cell is remembered by the time on its last report, even if an
   earlier one had a later time. It counts toward a new report if that time is within the window,
   either way. So a late report can delay a diagnosis, or join errors that are two windows apart.

@@ -138,7 +138,19 @@ may map any stored page, so guarding page numbers is your job.
 
 By default, two errors in one cell retire its frame, and errors in three different cells of a row or
 a column condemn that line, if they come within a day. `Thresholds` changes those. The history is a
-table of the 64 cells that erred most recently. NOTES.md has the finer rules.
+table of the 64 cells that erred most recently. Once a line is condemned, the errors in its cells no
+longer count toward any other line. NOTES.md has the finer rules.
+
+### Where a diagnosis can be wrong
+Reports can't always show what has failed, and a diagnosis is never taken back.
+- **A healthy line can be condemned** by unrelated errors that happen to lie on it. Those may be flips,
+  bad cells, even in retired frames, or cells of failing lines that aren't condemned yet. If three rows
+  fail together, and each is first read at column 0, that column is condemned.
+- **The wrong line can be condemned** if one error completes both a row and a column, since the row wins.
+- **A failing line or cell can be found late, or never,** where it meets a condemned line. Errors in that
+  line's cells don't count, and nor do later errors anywhere in its frames.
+- **A fault can be missed** if its errors are more than the window apart, or if 64 other cells err
+  between them.
 
 ## What's proved
 These hold for every shape of memory, every setting and any order of calls to a `Layer`. A frame is
@@ -156,6 +168,8 @@ These hold for every shape of memory, every setting and any order of calls to a 
 - A cell or a line is found to be failing just when the history meets the thresholds. A report finds
   one fault at most, and a row comes before a column, and both before a cell. Errors in the frames of
   a line that's already condemned aren't recorded.
+- Errors in a condemned line's cells never count toward another line, and that includes the error that
+  condemned it. Earlier errors in other cells still do.
 - The history keeps the 64 cells that were recorded last, only a report changes it, and recording
   allocates nothing.
 - A line is only condemned if a different cell on it was reported earlier. So one cell alone never
@@ -244,9 +258,7 @@ overflows.
 - They assume that your `Memory` does what memory.stet says, and contents.stet spells that out. They
   also assume that a task only uses a frame for the one access that it touched it for, that nothing
   else writes to the frames or the store, and that every uncorrectable error is reported.
-- They say that a diagnosis follows the thresholds, and not that it's the true fault. Errors that have
-  condemned one line still count against the lines that cross it. So after two columns fail, one more
-  corrected error can condemn a healthy row, and likewise with rows and columns swapped.
+- They say that a diagnosis follows the thresholds, and not that it's the true fault.
 - They say that `:stored` gives a `map` or a `restart` whatever the store then holds, and not that this
   is the page's last save. It may be what a failed save left behind.
 - They count the frames that are kept free for the budget and for waiting pages, and don't say that

@@ -24,8 +24,9 @@ pub data Thresholds {
 // an error in a frame on a line that was condemned earlier.
 pub type Diagnosis = isolated | cell | line(Line) | known_line
 
-// The count stops at the threshold for repeats.
-data Entry { bank: u16, last_at: Duration, count: u8 }
+// The count stops at the threshold for repeats. A cell's errors are explained once a line through
+// it is condemned.
+data Entry { bank: u16, last_at: Duration, count: u8, is_explained: Bool = false }
 
 // The first `size` places are in use. Each has a different cell, so a stuck cell can't crowd out
 // the others, and the one that was reported last comes first. A cell's row and column are kept
@@ -41,6 +42,7 @@ pub type History {
   claim every i in 0..@size {
     every j in 0..i { @cell(i) != @cell(j) }
   }
+  claim every i in 0..@size { @entries[i].is_explained == @is_on_condemned_line(@cell(i)) }
 
 pub spec fn History.cell(self, i: Int) -> Cell {
   Cell { bank: @entries[i].bank, row: @rows[i], column: @columns[i] }
@@ -93,10 +95,8 @@ pub fn History.record(edit self, cell: Cell, at: Duration) -> Diagnosis {
           }
     }
 
-    invariant in_row == 1
-      or any k in 0..@size { @cell(k) != cell and cell.whole_row().has(@cell(k)) }
-    invariant in_column == 1
-      or any k in 0..@size { @cell(k) != cell and cell.whole_column().has(@cell(k)) }
+    invariant in_row == 1 or @has_other_evidence(cell.whole_row(), cell)
+    invariant in_column == 1 or @has_other_evidence(cell.whole_column(), cell)
     invariant slot <= @size
       and slot < table_size
       and (if is_new { slot == min(@size, table_size - 1) } else { slot < @size })
@@ -117,7 +117,7 @@ pub fn History.record(edit self, cell: Cell, at: Duration) -> Diagnosis {
       slot = i
       is_new = false
       if is_recent { count = min(Int(entry.count) + 1, @thresholds.repeats) }
-    } else if is_recent {
+    } else if is_recent and not entry.is_explained {
       if same_row { in_row += 1 } else { in_column += 1 }
     }
   }
@@ -128,7 +128,7 @@ pub fn History.record(edit self, cell: Cell, at: Duration) -> Diagnosis {
   put_first(edit @columns, slot, cell.column)
   put_first(edit @entries, slot, Entry { bank: cell.bank, last_at: at, count: u8(count) })
 
-  // A row goes first since it has far fewer frames. The column's next error will still find it.
+  // A row goes first since it has far fewer frames.
   if in_row >= @thresholds.cells { return :line(cell.whole_row()) }
   if in_column >= @thresholds.cells { return :line(cell.whole_column()) }
   if count >= @thresholds.repeats { :cell } else { :isolated }
@@ -142,6 +142,11 @@ pub fn History.condemn(edit self, line: Line) {
 
   claim @thresholds == old @thresholds and @size == old @size
   claim every i in 0..@size { @has_same_record(i, old self, i) }
+
+  for i in 0..@size {
+    cell = Cell { bank: @entries[i].bank, row: @rows[i], column: @columns[i] }
+    if line.has(cell) { @entries[i].is_explained = true }
+  }
 
   @condemned = proof_only(@condemned.with_key(line))
 }
