@@ -682,3 +682,39 @@ test "an earlier error still counts if it only shares a frame with a condemned l
   expect tell_corrected(edit machine, addresses).diagnosis == :line(column(5))
   expect tell(edit machine, address_of(machine, 1, 300), :corrected).diagnosis == :line(row(1))
 }
+
+// Page 0 has a bad cell, whose two reports are still queued. Frame 1 is free, and is the next to be
+// handed out, but its first word is unreadable.
+fn with_unreadable_spare(is_for_good: Bool) -> Machine {
+  var machine = large(budget: 4, count: 1)
+  machine.dram.damage(:cell(Cell { bank: 0, row: 0, column: 3 }), :corrected)
+  if is_for_good {
+    machine.dram.damage(:cell(Cell { bank: 0, row: 0, column: 256 }), :uncorrectable)
+  } else {
+    machine.dram.flip(4096, :uncorrectable)
+  }
+
+  for _ in 0..2 { _ = machine.dram.read(24) }
+  machine
+}
+
+fn expect_no_harm(edit machine: Machine) {
+  expect machine.read(1, 0) == 42 and retired_frames(machine) == [Frame(0), 1]
+  outcomes = machine.take_outcomes()
+  expect outcomes.all(outcome => outcome.harmed().is_empty())
+
+  // The last report comes from copying the page.
+  expect outcomes.map(outcome => outcome.cell.column) == [u16(3), 3, 256, 3]
+}
+
+test "a page isn't lost to a queued report about a frame that was free" {
+  var machine = with_unreadable_spare(is_for_good: each(false, true))
+  expect machine.dram.read(4096) is none
+  expect_no_harm(edit machine)
+}
+
+test "a page isn't lost to a scrub of a free frame while its own reports are queued" {
+  var machine = with_unreadable_spare(is_for_good: each(false, true))
+  machine.scrub(1)
+  expect_no_harm(edit machine)
+}
