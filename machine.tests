@@ -678,3 +678,60 @@ test "tasks can't tell whether a report was delivered at once or left in the que
     expect queued.answer(step) == prompt.answer(step)
   }
 }
+
+// Damages a word and reads it straight from the memory, which leaves its reports in the queue.
+// Returns whether the word could be read.
+fn Run.queue_errors(edit self, address: Int, reads: Int, edit rng: random.Rng) -> Bool {
+  edit dram = @machine.dram
+  cell = dram.geometry.decode(address) else panic("it's in the memory")
+  match rng.below(6) {
+    0 => dram.flip(address, :uncorrectable)
+    1 => dram.damage(:cell(cell), :uncorrectable)
+    else => dram.damage(:cell(cell), :corrected)
+  }
+
+  for _ in 1..reads { _ = dram.read(address) }
+  dram.read(address) is not none
+}
+
+test "queued reports lose just the written pages that were in unreadable frames" (seed: u32) {
+  var rng = random.new(seed)
+  var run = start(any_setup(each(Kind.all), edit rng))
+  geometry = copy run.machine.dram.geometry
+  for _ in 0..4 {
+    for _ in 0..30 { run.request(edit rng) }
+
+    var unreadable = Set<Frame>(), cells = List<Cell?>()
+    for _ in 0..rng.below(16) {
+      address = rng.below(geometry.total_bytes())
+      reads = 1 + rng.below(3)
+      if not run.queue_errors(address, reads, edit rng) {
+        unreadable.add(geometry.frame_of(address))
+      }
+
+      cells.grow_by(reads, geometry.decode(address))
+    }
+
+    if rng.chance(0.5) {
+      frame = Frame(u32(rng.below(geometry.frame_count())))
+      unreadable.add(frame)
+      run.machine.dram.flip(geometry.start_of(frame), :uncorrectable)
+      run.machine.scrub(frame)
+    } else {
+      _ = run.machine.rescue(0)
+    }
+
+    doomed = run.pages.filter((_, owed) => {
+      owed.clean_copy is none and owed.frame is some(frame) and unreadable.has(frame)
+    })
+
+    outcomes = copy run.machine.outcomes
+    lost = outcomes.flat_map(outcome => outcome.lost.map(loss => loss.page))
+    expect lost.sorted() == doomed.keys().sorted()
+    expect unreadable.all(frame => run.machine.layer.is_retired(frame))
+    for i, cell in cells { expect cell == outcomes[i].cell }
+    run.settle()
+  }
+
+  run.damage_every_page()
+}
