@@ -24,6 +24,8 @@ None.
 13. A restart never gives a task what an earlier page of that number saved, unless its page was mapped
     from the store.
 14. Errors in a condemned line's cells never help to condemn another line.
+15. The simulated machine never loses a page to an error that was reported before it put the page in
+    that frame.
 
 ## Other rules that a user would notice
 - A cell is one 8-byte word. Errors in different bytes of it are repeats of one cell.
@@ -72,7 +74,13 @@ None.
 - A `Machine` keeps every outcome until `take_outcomes` is called.
 - A report is about whichever page has that frame when it reaches the layer. A `Machine` hands over any
   queued reports before it maps, restarts, reads, writes, saves or rescues, even if it then refuses the
-  call, but `machine.layer`'s own calls don't.
+  call, but `machine.layer`'s own calls don't. A scrub reads its frame first, and then hands over all of
+  the reports.
+- While a `Machine` hands over its queue, a frame with an uncorrectable error anywhere in that queue
+  counts as faulty. No page is moved there, even if it has to stay at risk. If no sound frame is free,
+  a clean page may be reloaded there, and that frame's report then reloads it again or leaves it waiting.
+- A line isn't avoided until its report condemns it. So an earlier report can move a page into a dead
+  line's frame that has had no report of its own, and the page is lost when that frame is read.
 - What the reports before and after a `Machine.rescue` did is in `take_outcomes()`, and not in the
   rescue's lists. The errors that its copying turns up count as evidence, as any others do.
 - `Machine.rescue` counts the pages still at risk after it has handed over those reports. Pages that

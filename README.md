@@ -276,7 +276,10 @@ overflows.
   that are shared, lost and restarted many times.
 - That the layer leaves a page's last save alone once the page is written, lost or unmapped, so that a
   `restart` or a `map` gets it back.
-- That a `Machine`'s calls give the same answers if a report was left in the memory's queue.
+- That a `Machine`'s calls give the same answers if the report of a page's uncorrectable error was left
+  in the memory's queue.
+- That a `Machine` never loses a page to an error that was reported before it put the page in that frame.
+  Random queues of reports lose just the written pages that were already in the unreadable frames.
 - That `Geometry` lists a line's frames once and in order, and which fault it names in a bad shape.
 - The order of the lists in an outcome or a rescue, their text, and the order of a page's owners.
 

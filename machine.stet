@@ -3,7 +3,7 @@
 pub module
 
 import ./geometry { Frame, Geometry }
-import ./memory { Memory, Page }
+import ./memory { Memory, Page, Report }
 import ./outcome { Outcome, Rescue }
 import ./retire { Access, BadSetting, Fault, Layer, NegativeLimit, Source, Task, Thresholds }
 import ./simulated { Dram }
@@ -82,8 +82,22 @@ pub fn Machine.rescue(edit self, limit: Int) -> Rescue fails NegativeLimit {
 // Returns the outcome of each report since the last call, oldest first.
 pub fn Machine.take_outcomes(edit self) -> List<Outcome> { replace(edit @outcomes, []) }
 
+// Acting on a report may copy a page, and so queue more.
 fn Machine.deliver_reports(edit self) {
-  while @dram.next_report() is some(report) {
+  while @dram.next_report() is some(oldest) {
+    var reports: List<Report> = [oldest]
+    while @dram.next_report() is some(report) { reports.push(report) }
+    @deliver(reports)
+  }
+}
+
+fn Machine.deliver(edit self, reports: [Report]) {
+  // Otherwise one report could move a page into a frame that a later one writes off.
+  for report in reports {
+    if report.severity is :uncorrectable { @layer.avoid(@dram.geometry.frame_of(report.address)) }
+  }
+
+  for report in reports {
     outcome = with Memory = edit @dram { @layer.report(report) } catch e {
       panic("the layer and the memory have different geometries: {e}")
     }

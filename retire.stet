@@ -180,8 +180,8 @@ pub type Layer {
     identical(@geometry, old @geometry)
       and identical(@history, old @history)
       and @pages.size == old @pages.size
-      and @frames.has_same_health(old @frames)
   }
+  claim every pub method except [report, avoid] { @frames.has_same_health(old @frames) }
 
   // Only a report or a rescue retires a frame.
   claim every pub method except [report, rescue] {
@@ -745,6 +745,15 @@ pub fn Layer.report(edit self, report: Report) -> Outcome fails OutsideMemory us
   }
 
   outcome
+}
+
+// Keeps pages from being moved into a frame whose uncorrectable error is about to be reported.
+internal fn Layer.avoid(edit self, frame: Frame) {
+  require Int(frame) < @geometry.frame_count()
+
+  claim @has_marked(old self, [frame], :bad_cell)
+
+  @mark([frame], :bad_cell)
 }
 
 // Records a fault in each of these frames.
