@@ -1,3 +1,4 @@
+import random
 import ./geometry { Row, Shape }
 
 // Each frame is one row of 8 words.
@@ -47,4 +48,93 @@ test "a frame can be copied, saved and loaded, unless it's unreadable" with Memo
   expect not Memory.transfer(0, 3) and not Memory.save(7, 0)
   Memory.is_store_down = true
   expect not Memory.save(7, 1) and not Memory.load(7, 2)
+}
+
+// Keeps all of its damage in two lists, and searches both for each word.
+data PlainDamage {
+  geometry: Geometry,
+  defects: List<(Site, Severity)> = [],
+  flips: List<(Int, Severity)> = [],
+  reports: List<Report> = [],
+}
+
+fn PlainDamage.read(edit self, address: Int) -> Bool {
+  cell = @geometry.decode(address) else panic("it's in the memory")
+  sites: List<Site> = [:cell(cell), :line(cell.whole_row()), :line(cell.whole_column())]
+  flipped = @flips.filter(flip => flip.0 / 8 == address / 8).map(flip => flip.1)
+  if not flipped.has(:uncorrectable) { @cure(address, 8) }
+
+  errors = flipped + @defects.filter(defect => sites.has(defect.0)).map(defect => defect.1)
+  severity: Severity = if errors.has(:uncorrectable) { :uncorrectable } else { :corrected }
+  if not errors.is_empty() { @reports.push(Report { address, severity, at: 0s }) }
+  severity == :corrected
+}
+
+// Removes the flips in the word or the frame, of this size, that holds an address.
+fn PlainDamage.cure(edit self, address: Int, size: Int) {
+  @flips.retain(flip => flip.0 / size != address / size)
+}
+
+fn any_shape(edit rng: random.Rng) -> Shape {
+  bank_bits = rng.below(3)
+  row_bits = rng.below(4)
+  column_bits = rng.below(4)
+  Shape {
+    banks: 1 << bank_bits,
+    rows: 1 << row_bits,
+    columns: 1 << column_bits,
+    page_bytes: 8 << rng.below(bank_bits + row_bits + column_bits + 1),
+    burst: 1 << rng.below(column_bits + 1),
+    hashes_banks: rng.chance(0.5),
+  }
+}
+
+// It may be just outside the memory.
+fn any_site(shape: Shape, edit rng: random.Rng) -> Site {
+  cell = Cell {
+    bank: u16(rng.below(shape.banks + 1)),
+    row: u32(rng.below(shape.rows + 1)),
+    column: u16(rng.below(shape.columns + 1)),
+  }
+
+  [Site.cell(cell), :line(cell.whole_row()), :line(cell.whole_column())][rng.below(3)]
+}
+
+test "in a memory of any shape, reads find what a search of all the damage would" (seed: u32) {
+  var rng = random.new(seed)
+  shape = any_shape(edit rng)
+  geometry = Geometry(shape)
+  var dram = Dram(geometry), plain = PlainDamage { geometry }
+  for _ in 0..150 {
+    address = rng.below(geometry.total_bytes())
+    frame = geometry.frame_of(address)
+    severity = Severity.all[rng.below(2)]
+    match rng.below(12) {
+      0 => {
+        site = any_site(shape, edit rng)
+        dram.damage(site, severity)
+        plain.defects.push((site, severity))
+      }
+      1..=3 => {
+        dram.flip(address, severity)
+        plain.flips.push((address, severity))
+      }
+      4 => {
+        dram.write(address, 1)
+        plain.cure(address, 8)
+      }
+      5 => {
+        with Memory = edit dram { Memory.clear(frame) }
+        plain.cure(address, shape.page_bytes)
+      }
+      6..=8 => expect (dram.read(address) is not none) == plain.read(address)
+      else => {
+        start = geometry.start_of(frame)
+        readable = List.filled_by(shape.page_bytes / 8, word => plain.read(start + word * 8))
+        expect dram.scrub(frame) == not readable.has(false)
+      }
+    }
+  }
+
+  expect dram.reports == Deque.of(plain.reports)
 }
