@@ -280,6 +280,8 @@ overflows.
   in the memory's queue.
 - That a `Machine` never loses a page to an error that was reported before it put the page in that frame.
   Random queues of reports lose just the written pages that were already in the unreadable frames.
+- That the simulated memory finds and reports the same errors as a plain search of all its damage, in
+  memories of random shapes. test/speed.sh checks that damage in other frames doesn't slow its calls.
 - That `Geometry` lists a line's frames once and in order, and which fault it names in a bad shape.
 - The order of the lists in an outcome or a rescue, their text, and the order of a page's owners.
 
@@ -305,3 +307,6 @@ On one core of a busy x86-64 machine, it takes about:
 | Listing the 62,000 pages that such a column leaves at risk | 7 ms |
 | A rescue of 64 steps, apart from copying | 0.05 ms |
 | A rescue that can do nothing | 10 ns |
+
+bench/damage.stet times the simulated memory, where a call only pays for the damage in the frames that it
+uses. Scrubbing all of 1 GiB takes about 10 ms, with one bad cell or with 500.
