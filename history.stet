@@ -95,6 +95,7 @@ pub fn History.record(edit self, cell: Cell, at: Duration) -> Diagnosis {
           }
     }
 
+    // Each count only grows for a cell that isn't on a condemned line.
     invariant in_row == 1 or @has_other_evidence(cell.whole_row(), cell)
     invariant in_column == 1 or @has_other_evidence(cell.whole_column(), cell)
     invariant slot <= @size

@@ -93,6 +93,8 @@ pub fn Layer.rescue(edit self, limit: Int) -> Rescue fails NegativeLimit uses Me
   var done = Actions {}, search = Search {}
   for step in 0..limit {
     invariant if step == 0 { identical(self, old self) }
+
+    // The claims above hold after each step. The prover can find these, but they explain its proof.
     invariant @adds_to(old self, done, Actions {}) and @moves_to_sound_frames(old self)
     invariant @keeps_room(old self) and @waits_only_for_store(old self)
     invariant @rescues_in_order(old self) and @retires_what_it_can(old self)
