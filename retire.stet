@@ -88,12 +88,7 @@ OutsideMemory is Shown {
 // writing, and one that's waiting has nothing else.
 type Place = unmapped | in_frame(Frame, Source?) | waiting(Source) | lost
 
-data Entry {
-  place: Place = :unmapped,
-  // Whether the store's copy belongs to this page, and not to an earlier one that had its number.
-  has_stored_copy: Bool = false,
-  owners: Owners = Owners(),
-}
+data Entry { place: Place = :unmapped, owners: Owners = Owners() }
 
 // Otherwise a frame could change without the proofs knowing.
 claim never uses Memory except [Contents.clear, Contents.transfer, Contents.load, Contents.save]
@@ -106,6 +101,9 @@ pub type Layer {
   waiting_count: Size = 0,
   // The faulty frames whose pages have no clean copy, so that a rescue needn't search for them.
   urgent: BitSet = BitSet(),
+  // The pages whose copy in the store is their own, and not that of an earlier page with the same
+  // number. A field in Entry would make the page table a fifth larger.
+  stored: BitSet = BitSet(),
   contents: Contents = Contents(),
   // What each page was mapped or restarted with, or was last written with.
   latest: ProofOnly<SpecMap<Page, Data>> = proof_only(SpecMap()),
@@ -136,7 +134,10 @@ pub type Layer {
 
   // So a page that's mapped again doesn't come with earlier owners, or with what they saved.
   claim every entry in @pages {
-    if entry.place is :unmapped { entry.owners.is_empty() and not entry.has_stored_copy }
+    if entry.place is :unmapped { entry.owners.is_empty() }
+  }
+  claim every page: Page {
+    if @has_stored_copy(page) { @is_mapped(page) }
   }
 
   // No page is ever filled from another's save.
@@ -396,7 +397,7 @@ pub fn Layer.restart(edit self, task: Task, page: Page, source: Source) fails Fa
   if not @owns(task, page) { fail :not_owner }
   if @pages[Int(page)].place is not :lost { fail :not_lost }
   if @available_frames() == 0 { fail :out_of_memory }
-  if source is :stored and not @pages[Int(page)].has_stored_copy { fail :load_failed }
+  if source is :stored and not @stored.has(Int(page)) { fail :load_failed }
 
   @latest = proof_only(@latest.with_entry(page, @data_from(source, page)))
   _ = @load(page, source)
@@ -553,7 +554,7 @@ pub fn Layer.save(edit self, task: Task, page: Page) fails Fault uses Memory {
   if @pages[Int(page)].place is :in_frame(_, some(:stored)) { return }
   if not @contents.save(page, frame) { fail :save_failed }
   @pages[Int(page)].place = :in_frame(frame, :stored)
-  @pages[Int(page)].has_stored_copy = true
+  @stored.add(Int(page))
   @urgent.remove(Int(frame))
 }
 
@@ -1015,7 +1016,7 @@ inline fn Layer.load(edit self, page: Page, source: Source) -> Frame fails Fault
 
   if @pages[Int(page)].place is :waiting(_) { @waiting_count -= 1 }
   @pages[Int(page)].place = :in_frame(frame, source)
-  if source is :stored { @pages[Int(page)].has_stored_copy = true }
+  if source is :stored { @stored.add(Int(page)) }
   frame
 }
 
@@ -1036,7 +1037,12 @@ fn Layer.disown(edit self, task: Task, page: Page) {
     :unmapped | :lost => {}
   }
 
-  if entry.owners.is_empty() { entry = Entry {} } else { entry.place = :lost }
+  if entry.owners.is_empty() {
+    entry = Entry {}
+    @stored.remove(Int(page))
+  } else {
+    entry.place = :lost
+  }
 }
 
 // The claims above are written in terms of these definitions, which are never compiled.
@@ -1069,9 +1075,7 @@ pub spec fn Layer.clean_copy(self, page: Page) -> Source? {
   }
 }
 
-pub spec fn Layer.has_stored_copy(self, page: Page) -> Bool {
-  Int(page) < @pages.size and @pages[Int(page)].has_stored_copy
-}
+pub spec fn Layer.has_stored_copy(self, page: Page) -> Bool { @stored.has(Int(page)) }
 
 spec fn Layer.holds_only_copy(self, frame: Frame) -> Bool {
   Int(frame) < @frames.count() and @frames.holder(frame) is some(page) and @clean_copy(page) is none
@@ -1081,9 +1085,10 @@ spec fn Layer.data_from(self, source: Source, page: Page) -> Data {
   if source is :zeros { :zeros } else { @contents.in_store(page) }
 }
 
-// The page has the same frame, clean copy and owners.
+// The page has the same frame, copies and owners.
 spec fn Layer.is_unchanged(self, before: Layer, page: Page) -> Bool {
   @pages.size == before.pages.size
+    and @has_stored_copy(page) == before.has_stored_copy(page)
     and if Int(page) < @pages.size { identical(@pages[Int(page)], before.pages[Int(page)]) }
 }
 

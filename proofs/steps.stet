@@ -45,6 +45,7 @@ spec fn Layer.has_marked(self, before: Layer, marked: [Frame], health: Health) -
     and identical(@history, before.history)
     and identical(@latest, before.latest)
     and identical(@pages, before.pages)
+    and identical(@stored, before.stored)
     and @frames.differs_only_at(before.frames, none)
     and @frames.retired_count == before.frames.retired_count
     and @frames.available() == before.frames.available()
