@@ -3,6 +3,7 @@
 
 import random
 import ./geometry { Cell, Shape }
+import ./helpers { flip_and_queue, flip_and_scrub, new_machine, small }
 import ./memory { Report, Severity }
 import ./model { PlainHistory }
 import ./outcome { Actions }
@@ -345,9 +346,10 @@ fn Run.decay(edit self, edit rng: random.Rng) {
   @settle()
 }
 
-fn Run.damage(edit self, frame: Frame) {
-  @machine.dram.flip(@machine.dram.geometry.start_of(frame), :uncorrectable)
-  @machine.scrub(frame)
+// It does nothing to a page that has no frame.
+fn Run.flip_and_scrub(edit self, page: Page) {
+  frame = @machine.layer.frame_of(page) else return
+  flip_and_scrub(edit @machine, frame)
   @settle()
 }
 
@@ -355,8 +357,8 @@ fn Run.damage(edit self, frame: Frame) {
 fn Run.damage_every_page(edit self) {
   @machine.dram.is_store_down = false
   for page in @pages.keys() {
-    if @pages[page].frame is some(frame) {
-      @damage(frame)
+    if @pages[page].frame is not none {
+      @flip_and_scrub(page)
       expect @pages[page].is_lost == (@pages[page].clean_copy is none)
     }
 
@@ -591,7 +593,7 @@ test "restarts give nobody stale data, while tasks share pages and the memory fa
     page = Page(u32(rng.below(3)))
     match rng.below(100) {
       0..=3 => run.decay(edit rng)
-      4..=7 => if run.machine.layer.frame_of(page) is some(frame) { run.damage(frame) }
+      4..=7 => run.flip_and_scrub(page)
       8 | 9 => run.rescue(rng.below(6))
       10..=29 => run.restart(task, page, if rng.chance(0.5) { :stored } else { :zeros })
       30..=74 => run.use_page(task, page, edit rng)
@@ -613,7 +615,7 @@ test "a restart gives only the page's own save, however often its number is reus
     match rng.below(20) {
       0 => run.machine.dram.is_store_down = rng.chance(0.3)
       1 | 2 => run.end_task(task)
-      3..=5 => if run.machine.layer.frame_of(0) is some(frame) { run.damage(frame) }
+      3..=5 => run.flip_and_scrub(0)
       6..=9 => run.restart(task, 0, if rng.chance(0.7) { :stored } else { :zeros })
       else => run.use_page(task, 0, edit rng)
     }
@@ -643,31 +645,20 @@ fn Machine.answer(edit self, step: Step) -> Text {
   "done"
 }
 
-// Task 0 has both pages, and has written page 1.
-fn with_two_pages() -> Machine {
-  var machine = Machine(Geometry(Shape { banks: 2, rows: 8, columns: 16, page_bytes: 64 }), 0)
-  for page in [Page(0), 1] { machine.map(0, page) }
-  machine.write(0, 1, 0, 42)
-  machine
-}
-
-fn Machine.upset(edit self, frame: Frame) {
-  @dram.flip(@dram.geometry.start_of(frame) + 8, :uncorrectable)
-}
-
 test "tasks can't tell whether a report was delivered at once or left in the queue" (
   steps: List<Step>,
 ) {
-  var prompt = with_two_pages(), queued = with_two_pages()
+  var prompt = new_machine(Shape { ..small, burst: 8 }, budget: 0)
+  for page in [Page(0), 1] { prompt.map(0, page) }
+  prompt.write(0, 1, 0, 42)
+  var queued = copy prompt
   for step in steps {
     // A page may be waiting in just one of them, and then it can't be given the same damage.
     if step.damaged is some(page)
         and prompt.layer.frame_of(Page(page)) is some(first)
         and queued.layer.frame_of(Page(page)) is some(second) {
-      prompt.upset(first)
-      prompt.scrub(first)
-      queued.upset(second)
-      _ = queued.dram.scrub(second)
+      flip_and_scrub(edit prompt, first, offset: 8)
+      flip_and_queue(edit queued, second, offset: 8)
     }
 
     if step.ended is some(task) {
@@ -715,8 +706,7 @@ test "queued reports lose just the written pages that were in unreadable frames"
     if rng.chance(0.5) {
       frame = Frame(u32(rng.below(geometry.frame_count())))
       unreadable.add(frame)
-      run.machine.dram.flip(geometry.start_of(frame), :uncorrectable)
-      run.machine.scrub(frame)
+      flip_and_scrub(edit run.machine, frame)
     } else {
       _ = run.machine.rescue(0)
     }

@@ -1,38 +1,19 @@
-import ./geometry { Cell, Column, Row, Shape }
+import ./helpers {
+  at_risk, column, flip_and_scrub, large, new_machine, pages_of, report_corrected_at,
+  report_failing_row, row,
+}
 import ./machine { Machine }
 
-// There are 256 frames, with row r in frames 2r and 2r + 1. Task 1 has the first `count` pages, and
-// page n is in frame n.
-fn mapped(budget: Int, count: Int) -> Machine {
-  var machine = Machine(Geometry(Shape { banks: 2, rows: 128, columns: 512 }), budget)
-  for n in 0..count { machine.map(1, Page(u32(n))) }
-  machine
-}
-
-// Hands the layer a corrected error directly, so that the memory itself is unharmed.
-fn Machine.err(edit self, row: u32, column: u16) {
-  address = @dram.geometry.encode(Cell { bank: 0, row, column }) else panic("it's in the memory")
-  _ = with Memory = edit @dram {
-    @layer.report(Report { address, severity: :corrected, at: 0s })
-  }
-}
-
-fn Machine.fail_row(edit self, row: u32) {
-  for column in [u16(0), 1, 2] { @err(row, column) }
-}
-
-fn Machine.at_risk(self) -> List<Page> { @layer.pages_at_risk().map(risk => risk.page) }
-
 test "the list follows writes, saves, shares and unmaps" {
-  var machine = mapped(budget: 0, count: 6)
-  machine.err(row: 2, column: 9)
-  expect machine.at_risk().is_empty()
-  machine.err(row: 2, column: 9)
-  machine.fail_row(0)
-  expect machine.at_risk() == [Page(0), 1, 4]
+  var machine = new_machine(large, budget: 0, pages: 6, fill: :unwritten)
+  report_corrected_at(edit machine, row: 2, column: 9)
+  expect at_risk(machine).is_empty()
+  report_corrected_at(edit machine, row: 2, column: 9)
+  report_failing_row(edit machine, 0)
+  expect at_risk(machine) == [Page(0), 1, 4]
 
   for page in [Page(4), 3, 1] { machine.write(1, page, 0, 42) }
-  expect machine.at_risk() == [Page(1), 4, 0]
+  expect at_risk(machine) == [Page(1), 4, 0]
 
   machine.save(1, 1)
   for other in [Task(3), 2] { machine.layer.share(1, 4, other) }
@@ -44,13 +25,12 @@ test "the list follows writes, saves, shares and unmaps" {
 }
 
 test "a page that's mapped or reloaded into a faulty frame is listed" {
-  var machine = mapped(budget: 0, count: 254)
-  machine.fail_row(127)
-  expect machine.at_risk().is_empty()
+  var machine = new_machine(large, budget: 0, pages: 254, fill: :unwritten)
+  report_failing_row(edit machine, 127)
+  expect at_risk(machine).is_empty()
   machine.map(2, 254)
-  machine.dram.flip(0, :uncorrectable)
-  machine.scrub(0)
-  expect machine.at_risk() == [Page(0), 254]
+  flip_and_scrub(edit machine, 0)
+  expect at_risk(machine) == [Page(0), 254]
 }
 
 // Calls the layer directly, so that no reports are delivered.
@@ -58,16 +38,14 @@ fn rescue(edit machine: Machine, limit: Int) -> Rescue {
   with Memory = edit machine.dram { machine.layer.rescue(limit) }
 }
 
-fn pages_of(moves: [Move]) -> List<Page> { moves.map(move => move.page) }
-
 test "pages are rescued with no budget, and a raise then retires their frames, lowest first" {
-  var machine = mapped(budget: 1, count: 4)
+  var machine = new_machine(large, budget: 1, pages: 4, fill: :unwritten)
   for page in [Page(1), 3] { machine.write(1, page, 0, 42) }
   expect machine.layer.available_frames() == 251
-  machine.fail_row(0)
+  report_failing_row(edit machine, 0)
   expect machine.layer.is_retired(0) and machine.layer.frame_of(0) == Frame(4)
-  machine.fail_row(1)
-  expect machine.at_risk() == [Page(1), 3, 2] and machine.layer.available_frames() == 251
+  report_failing_row(edit machine, 1)
+  expect at_risk(machine) == [Page(1), 3, 2] and machine.layer.available_frames() == 251
 
   expect rescue(edit machine, each(-1, Int.min_value())) fails NegativeLimit { .. }
   expect rescue(edit machine, 0) == Rescue { still_at_risk: 3 }
@@ -86,9 +64,9 @@ test "pages are rescued with no budget, and a raise then retires their frames, l
 }
 
 test "a rescue needs a sound frame, and the frame that it frees stays faulty" {
-  var machine = mapped(budget: 0, count: 256)
+  var machine = new_machine(large, budget: 0, pages: 256, fill: :unwritten)
   for n in 0..256 { machine.write(1, Page(u32(n)), 0, 42) }
-  machine.fail_row(0)
+  report_failing_row(edit machine, 0)
   expect rescue(edit machine, each(10, Int.max_value())) == Rescue { still_at_risk: 2 }
 
   machine.layer.unmap(1, 9)
@@ -106,10 +84,10 @@ test "a rescue needs a sound frame, and the frame that it frees stays faulty" {
 }
 
 test "a rescue retires unreadable frames past the budget, and they count against a raise" {
-  var machine = mapped(budget: 0, count: 2)
+  var machine = new_machine(large, budget: 0, pages: 2, fill: :unwritten)
   machine.write(1, 0, 0, 42)
   machine.layer.share(1, 0, 2)
-  machine.fail_row(0)
+  report_failing_row(edit machine, 0)
   for address in [0, 4096] { machine.dram.flip(address, :uncorrectable) }
 
   rescued = rescue(edit machine, each(2, 10))
@@ -126,10 +104,10 @@ test "a rescue retires unreadable frames past the budget, and they count against
 }
 
 test "an unreadable page waits if the store is down, and that's one step" {
-  var machine = mapped(budget: 0, count: 2)
+  var machine = new_machine(large, budget: 0, pages: 2, fill: :unwritten)
   machine.write(1, 0, 0, 42)
   machine.save(1, 0)
-  machine.fail_row(0)
+  report_failing_row(edit machine, 0)
   machine.dram.flip(0, :uncorrectable)
   machine.dram.is_store_down = true
   expect rescue(edit machine, 1) == Rescue { retired: [0], waiting: [0], still_at_risk: 1 }
@@ -138,19 +116,19 @@ test "an unreadable page waits if the store is down, and that's one step" {
 }
 
 test "a page that's written while it's at risk goes first, and gets the budget" {
-  var machine = mapped(budget: 0, count: 4)
-  machine.fail_row(0)
-  expect machine.at_risk() == [Page(0), 1]
+  var machine = new_machine(large, budget: 0, pages: 4, fill: :unwritten)
+  report_failing_row(edit machine, 0)
+  expect at_risk(machine) == [Page(0), 1]
   machine.write(1, 1, 0, 42)
-  expect machine.at_risk() == [Page(1), 0]
+  expect at_risk(machine) == [Page(1), 0]
   machine.layer.raise_budget(1)
   rescued = rescue(edit machine, 10)
   expect pages_of(rescued.moved) == [Page(1), 0] and rescued.retired == [Frame(1)]
 }
 
 test "a rescue keeps its budget for a page that has nowhere to go yet" {
-  var machine = mapped(budget: 0, count: 255)
-  machine.fail_row(127)
+  var machine = new_machine(large, budget: 0, pages: 255, fill: :unwritten)
+  report_failing_row(edit machine, 127)
   expect machine.layer.raise_budget(2) fails :too_few_frames
   machine.layer.raise_budget(1)
   expect rescue(edit machine, 10) == Rescue { still_at_risk: 1 }
@@ -160,8 +138,8 @@ test "a rescue keeps its budget for a page that has nowhere to go yet" {
 }
 
 test "a rescue uses a frame that's held back" {
-  var machine = mapped(budget: 0, count: 255)
-  machine.fail_row(0)
+  var machine = new_machine(large, budget: 0, pages: 255, fill: :unwritten)
+  report_failing_row(edit machine, 0)
   machine.layer.raise_budget(1)
   expect machine.layer.available_frames() == 0
   move = Move { page: 0, from: 0, to: 255 }
@@ -169,9 +147,9 @@ test "a rescue uses a frame that's held back" {
 }
 
 test "a machine hands over queued reports before and after a rescue" {
-  var machine = mapped(budget: 0, count: 1)
+  var machine = new_machine(large, budget: 0, pages: 1, fill: :unwritten)
   machine.write(1, 0, 0, 42)
-  machine.dram.damage(:line(:row(Row { bank: 0, row: 0 })), :corrected)
+  machine.dram.damage(:line(row(0)), :corrected)
   for address in [0, 8, 16] { _ = machine.dram.read(address) }
   expect machine.rescue(1) == Rescue { moved: [Move { page: 0, from: 0, to: 2 }], still_at_risk: 0 }
   expect machine.dram.next_report() is none and machine.read(1, 0) == 42
@@ -179,11 +157,11 @@ test "a machine hands over queued reports before and after a rescue" {
 }
 
 test "a machine counts the pages that a rescue's own reports put at risk" {
-  var machine = mapped(budget: 0, count: 3)
-  for _ in 0..2 { machine.err(row: 0, column: 9) }
-  for row in [u32(50), 60] { machine.err(row, column: 0) }
-  machine.dram.damage(:line(:column(Column { bank: 0, column: 0 })), :corrected)
-  expect machine.at_risk() == [Page(0)]
+  var machine = new_machine(large, budget: 0, pages: 3, fill: :unwritten)
+  for _ in 0..2 { report_corrected_at(edit machine, row: 0, column: 9) }
+  for n in [u32(50), 60] { report_corrected_at(edit machine, row: n, column: 0) }
+  machine.dram.damage(:line(column(0)), :corrected)
+  expect at_risk(machine) == [Page(0)]
 
   // Copying page 0 shows a third cell of the column, which is in every even frame.
   first = machine.rescue(10)
@@ -193,13 +171,13 @@ test "a machine counts the pages that a rescue's own reports put at risk" {
 }
 
 test "the README's rescue" {
-  var machine = mapped(budget: 0, count: 0)
+  var machine = new_machine(large, budget: 0)
   machine.map(1, 7)
   machine.map(2, 8)
   machine.write(2, 8, 0, 42)
-  machine.dram.damage(:line(:row(Row { bank: 0, row: 0 })), :corrected)
+  machine.dram.damage(:line(row(0)), :corrected)
   machine.scrub(0)
-  expect machine.at_risk() == [Page(8), 7]
+  expect at_risk(machine) == [Page(8), 7]
   expect "{machine.rescue(1)}" == "rescue: 1 still at risk\n  moved page 8 from frame 1 to frame 2"
   machine.layer.raise_budget(2)
   expect "{machine.rescue(64)}" == """

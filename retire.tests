@@ -1,20 +1,17 @@
-import ./geometry { Cell, Column, Line, Row, Shape }
+import ./geometry { Shape }
+import ./helpers {
+  address_of, column, flip_and_queue, flip_and_scrub, frame_holding, large, new_machine, pages_of,
+  patrol, report_corrected, report_error, report_unreadable, retired_frames, row, small,
+}
 import ./machine { Machine }
-import ./memory { Severity }
-
-// There are 32 frames. Row r of either bank is in frames 4r to 4r + 3, and column c is in every
-// fourth frame from c / 4.
-const shape = Shape { banks: 2, rows: 8, columns: 16, burst: 4, page_bytes: 64 }
-
-fn small(budget: Int) -> Machine { Machine(Geometry(shape), budget) }
 
 test "a setting that's out of range is refused" {
-  expect Layer(Geometry(shape), each(-1, 33)) fails :budget
-  expect Layer(Geometry(shape), 0, page_count: each(-1, (1 << 32) + 1)) fails :page_count
+  expect Layer(Geometry(small), each(-1, 33)) fails :budget
+  expect Layer(Geometry(small), 0, page_count: each(-1, (1 << 32) + 1)) fails :page_count
 }
 
 test "only a page's owners can use it" {
-  var machine = small(budget: 0)
+  var machine = new_machine(small, budget: 0)
   machine.map(1, 5)
   machine.write(1, 5, 8, 42)
   page: Page = each(5, 6, 99)
@@ -30,7 +27,7 @@ test "only a page's owners can use it" {
 }
 
 test "a frame is freed by its last owner, and cleared for the next" {
-  var machine = small(budget: 31)
+  var machine = new_machine(small, budget: 31)
   machine.map(1, 0)
   machine.write(1, 0, 0, 42)
   for other in [Task(2), 2, 3] { machine.layer.share(1, 0, other) }
@@ -46,7 +43,7 @@ test "a frame is freed by its last owner, and cleared for the next" {
 }
 
 test "a saved page can be mapped again from the store" {
-  var machine = small(budget: 0)
+  var machine = new_machine(small, budget: 0)
   expect machine.map(1, 0, :stored) fails :load_failed
   expect machine.layer.available_frames() == 32 and not machine.layer.owns(1, 0)
 
@@ -58,20 +55,15 @@ test "a saved page can be mapped again from the store" {
   expect machine.read(2, 0) == 42
 }
 
-// Hands the layer a report directly, so that the memory itself is unharmed.
-fn tell(edit machine: Machine, address: Int, severity: Severity) -> Outcome {
-  with Memory = edit machine.dram { machine.layer.report(Report { address, severity, at: 0s }) }
-}
-
 test "a report from outside the memory is refused" {
-  var machine = small(budget: 4)
+  var machine = new_machine(small, budget: 4)
   address = each(-1, 2048, Int.max_value())
-  expect tell(edit machine, address, :uncorrectable) fails OutsideMemory { .. }
+  expect report_error(edit machine, address, :uncorrectable) fails OutsideMemory { .. }
   expect machine.layer.retired_count() == 0
 }
 
 test "a damaged page is reloaded from its clean copy, and nobody notices" {
-  var machine = small(budget: each(0, 4))
+  var machine = new_machine(small, budget: each(0, 4))
   machine.map(1, 0)
   is_saved = each(false, true)
   if is_saved {
@@ -87,21 +79,20 @@ test "a damaged page is reloaded from its clean copy, and nobody notices" {
 }
 
 test "a page that came from the store is reloaded from it, time after time" {
-  var machine = small(budget: 4)
+  var machine = new_machine(small, budget: 4)
   machine.map(1, 0)
   machine.write(1, 0, 8, 42)
   machine.save(1, 0)
   machine.layer.end_task(1)
   machine.map(2, 0, :stored)
   for _ in 0..3 {
-    frame = machine.layer.frame_of(0) else panic("the page is in a frame")
-    outcome = tell(edit machine, 64 * Int(frame), :uncorrectable)
-    expect outcome.reloaded.map(move => move.page) == [Page(0)] and machine.read(2, 0, 8) == 42
+    outcome = report_unreadable(edit machine, 0)
+    expect pages_of(outcome.reloaded) == [Page(0)] and machine.read(2, 0, 8) == 42
   }
 }
 
 test "a damaged page that was written since its save faults for every owner, and only them" {
-  var machine = small(budget: 4)
+  var machine = new_machine(small, budget: 4)
   machine.map(3, 0)
   machine.map(3, 1)
   machine.layer.share(3, 0, 2)
@@ -110,7 +101,7 @@ test "a damaged page that was written since its save faults for every owner, and
   machine.save(3, 0)
   machine.write(2, 0, 0, 42)
 
-  outcome = tell(edit machine, 56, :uncorrectable)
+  outcome = report_error(edit machine, 56, :uncorrectable)
   expect outcome.lost.map(loss => loss.page) == [Page(0)] and outcome.harmed() == [Task(2), 3]
   task: Task = each(2, 3)
   expect machine.read(task, 0) fails :lost
@@ -128,12 +119,12 @@ test "a damaged page that was written since its save faults for every owner, and
 }
 
 test "a clean page waits if there's no frame or no store, and isn't lost" {
-  var machine = small(budget: 0)
+  var machine = new_machine(small, budget: 0)
   for n in 0..32 { machine.map(1, Page(u32(n))) }
   machine.write(1, 0, 0, 42)
   machine.save(1, 0)
 
-  outcome = tell(edit machine, 0, :uncorrectable)
+  outcome = report_error(edit machine, 0, :uncorrectable)
   expect outcome.waiting == [Page(0)] and outcome.harmed().is_empty()
   expect machine.read(1, 0) fails :out_of_memory
   machine.layer.unmap(1, 31)
@@ -145,20 +136,20 @@ test "a clean page waits if there's no frame or no store, and isn't lost" {
 }
 
 test "a page that waits for the store is reloaded, even if a task asks for memory meanwhile" {
-  var machine = small(budget: 8)
+  var machine = new_machine(small, budget: 8)
   for n in 0..24 { machine.map(1, Page(u32(n))) }
   machine.write(1, 0, 0, 42)
   machine.save(1, 0)
 
   machine.dram.is_store_down = true
-  expect tell(edit machine, 0, :uncorrectable).waiting == [Page(0)]
+  expect report_error(edit machine, 0, :uncorrectable).waiting == [Page(0)]
   expect machine.map(2, 24) fails :out_of_memory
   machine.dram.is_store_down = false
   expect machine.read(1, 0) == 42
 }
 
 test "a save that fails gives no clean copy" {
-  var machine = small(budget: 0)
+  var machine = new_machine(small, budget: 0)
   machine.map(1, 0)
   machine.write(1, 0, 0, 42)
   if each(true, false) {
@@ -174,7 +165,7 @@ test "a save that fails gives no clean copy" {
 }
 
 test "a save that finds a clean page damaged saves the reloaded page" {
-  var machine = small(budget: 0)
+  var machine = new_machine(small, budget: 0)
   machine.map(1, 0)
   machine.dram.flip(8, :uncorrectable)
   machine.save(1, 0)
@@ -185,70 +176,50 @@ test "a save that finds a clean page damaged saves the reloaded page" {
 }
 
 test "a free frame is retired by an uncorrectable error, and only once" {
-  var machine = small(budget: 0)
-  expect tell(edit machine, 0, :uncorrectable).retired == [Frame(0)]
-  expect tell(edit machine, 0, :uncorrectable).retired.is_empty()
+  var machine = new_machine(small, budget: 0)
+  expect report_error(edit machine, 0, :uncorrectable).retired == [Frame(0)]
+  expect report_error(edit machine, 0, :uncorrectable).retired.is_empty()
   for n in 0..31 { machine.map(1, Page(u32(n))) }
   expect machine.map(1, 31) fails :out_of_memory
   expect machine.layer.retired_count() == 1 and machine.layer.frame_of(0) != Frame(0)
 }
 
-// Task 1 has the first `count` pages. Page n is in frame n, and has been written with 100 + n.
-fn filled(budget: Int, count: Int) -> Machine {
-  var machine = small(budget)
-  for n in 0..count {
-    machine.map(1, Page(u32(n)))
-    machine.write(1, Page(u32(n)), 0, u64(100 + n))
-  }
-
-  machine
-}
-
-// Reports a corrected error at each address, and returns the last outcome.
-fn tell_corrected(edit machine: Machine, addresses: [Int]) -> Outcome {
-  for address in addresses[..addresses.size - 1] {
-    expect tell(edit machine, address, :corrected).retired.is_empty()
-  }
-
-  tell(edit machine, addresses[addresses.size - 1], :corrected)
-}
-
 test "one corrected error changes nothing, and a second in that word moves one page" {
-  var machine = filled(budget: 8, count: 8)
-  outcome = tell_corrected(edit machine, [256, 263])
+  var machine = new_machine(small, budget: 8, pages: 8, fill: :numbered)
+  outcome = report_corrected(edit machine, [256, 263])
   expect outcome.diagnosis == :cell and outcome.moved == [Move { page: 4, from: 4, to: 8 }]
   for _ in 0..100 {
-    expect tell(edit machine, 256, :corrected).diagnosis == :cell
+    expect report_error(edit machine, 256, :corrected).diagnosis == :cell
   }
 
   expect machine.layer.retired_count() == 1 and machine.read(1, 4) == 104
 }
 
 test "a failing row's pages move, and not into its free frames" {
-  var machine = filled(budget: 4, count: 6)
-  outcome = tell_corrected(edit machine, [256, 264, 320])
-  expect outcome.diagnosis == :line(:row(Row { bank: 0, row: 1 }))
+  var machine = new_machine(small, budget: 4, pages: 6, fill: :numbered)
+  outcome = report_corrected(edit machine, [256, 264, 320])
+  expect outcome.diagnosis == :line(row(1))
   expect outcome.retired == [Frame(5), 4, 6, 7] and outcome.at_risk.is_empty()
-  expect outcome.moved.map(move => move.page) == [Page(5), 4]
+  expect pages_of(outcome.moved) == [Page(5), 4]
   expect outcome.moved.all(move => move.to >= 8)
   expect machine.read(1, 4) == 104 and machine.read(1, 5) == 105
-  expect tell(edit machine, 384, :corrected).diagnosis == :known_line
+  expect report_error(edit machine, 384, :corrected).diagnosis == :known_line
 }
 
 test "a failing column's pages move even though the memory is full" {
-  var machine = filled(budget: 10, count: 22)
+  var machine = new_machine(small, budget: 10, pages: 22, fill: :numbered)
   expect machine.map(1, 22) fails :out_of_memory
-  outcome = tell_corrected(edit machine, [64, 320, 576])
-  expect outcome.diagnosis == :line(:column(Column { bank: 0, column: 4 }))
+  outcome = report_corrected(edit machine, [64, 320, 576])
+  expect outcome.diagnosis == :line(column(4))
   expect outcome.retired.sorted() == [Frame(1), 5, 9, 13, 17, 21, 25, 29]
   for n in 0..22 { expect machine.read(1, Page(u32(n))) == u64(100 + n) }
 }
 
 test "a short budget goes to the reported frame, and then to pages with no clean copy" {
-  var machine = filled(budget: 2, count: 7)
+  var machine = new_machine(small, budget: 2, pages: 7, fill: :numbered)
   machine.save(1, 4)
   machine.save(1, 5)
-  outcome = tell_corrected(edit machine, [256, 264, 320])
+  outcome = report_corrected(edit machine, [256, 264, 320])
   expect outcome.retired == [Frame(5), 6] and outcome.at_risk == [Page(4)]
 
   // The row's free frame is the last to be used.
@@ -262,29 +233,28 @@ test "a short budget goes to the reported frame, and then to pages with no clean
 }
 
 test "a short budget goes to a clean page before a free frame" {
-  var machine = filled(budget: 2, count: 7)
+  var machine = new_machine(small, budget: 2, pages: 7, fill: :numbered)
   machine.layer.unmap(1, 4)
   for page in [Page(5), 6] { machine.save(1, page) }
-  outcome = tell_corrected(edit machine, [256, 264, 320])
+  outcome = report_corrected(edit machine, [256, 264, 320])
   expect outcome.retired == [Frame(5), 6] and outcome.at_risk.is_empty()
 }
 
 test "a short budget goes to a page before a free frame, even the one that was reported" {
-  var machine = filled(budget: 1, count: 5)
+  var machine = new_machine(small, budget: 1, pages: 5, fill: :numbered)
   if each(false, true) { machine.save(1, 4) }
-  outcome = tell_corrected(edit machine, [320, 328, 336])
+  outcome = report_corrected(edit machine, [320, 328, 336])
   expect outcome.moved == [Move { page: 4, from: 4, to: 8 }] and outcome.at_risk.is_empty()
 }
 
 test "the reported frame is the first of the free ones to go" {
-  var machine = filled(budget: 2, count: 5)
-  expect tell_corrected(edit machine, [384, 392, 400]).retired == [Frame(4), 6]
+  var machine = new_machine(small, budget: 2, pages: 5, fill: :numbered)
+  expect report_corrected(edit machine, [384, 392, 400]).retired == [Frame(4), 6]
 }
 
 test "a report that's still in the memory's queue only harms those who had the page" {
-  var machine = filled(budget: 4, count: 1)
-  machine.dram.flip(8, :uncorrectable)
-  _ = machine.dram.scrub(0)
+  var machine = new_machine(small, budget: 4, pages: 1, fill: :numbered)
+  flip_and_queue(edit machine, 0, offset: 8)
   machine.layer.end_task(1)
   machine.map(2, 9)
   machine.write(2, 9, 0, 42)
@@ -292,51 +262,50 @@ test "a report that's still in the memory's queue only harms those who had the p
 }
 
 test "a page whose report is still in the queue is reloaded before it's written" {
-  var machine = filled(budget: 4, count: 1)
+  var machine = new_machine(small, budget: 4, pages: 1, fill: :numbered)
   machine.save(1, 0)
-  machine.dram.flip(8, :uncorrectable)
-  _ = machine.dram.scrub(0)
+  flip_and_queue(edit machine, 0, offset: 8)
   machine.write(1, 0, 16, 42)
   expect machine.read(1, 0, 16) == 42 and machine.read(1, 0) == 100
 }
 
 test "damage that's found during a move is never copied" {
-  var machine = filled(budget: 4, count: 8)
+  var machine = new_machine(small, budget: 4, pages: 8, fill: :numbered)
   machine.save(1, 6)
   machine.dram.flip(6 * 64, :uncorrectable)
   machine.dram.flip(7 * 64 + 8, :uncorrectable)
-  outcome = tell_corrected(edit machine, [256, 264, 320])
-  expect outcome.moved.size == 2 and outcome.reloaded.map(move => move.page) == [Page(6)]
+  outcome = report_corrected(edit machine, [256, 264, 320])
+  expect outcome.moved.size == 2 and pages_of(outcome.reloaded) == [Page(6)]
   expect outcome.lost == [Loss { page: 7, owners: [1] }]
   expect machine.read(1, 6) == 106
   expect machine.read(1, 7) fails :lost
 }
 
 test "uncorrectable errors are evidence too, so the rest of a dying row is saved" {
-  var machine = filled(budget: 4, count: 8)
-  for address in [256, 264] { _ = tell(edit machine, address, :uncorrectable) }
-  outcome = tell(edit machine, 272, :uncorrectable)
-  expect outcome.moved.map(move => move.page) == [Page(5), 6, 7] and outcome.lost.is_empty()
+  var machine = new_machine(small, budget: 4, pages: 8, fill: :numbered)
+  for address in [256, 264] { _ = report_error(edit machine, address, :uncorrectable) }
+  outcome = report_error(edit machine, 272, :uncorrectable)
+  expect pages_of(outcome.moved) == [Page(5), 6, 7] and outcome.lost.is_empty()
 }
 
 test "a condemned line's reports don't push other evidence out" {
-  var machine = Machine(Geometry(Shape { ..shape, rows: 256 }), 0)
-  _ = tell(edit machine, 0, :corrected)
-  for row in 0..256 { _ = tell(edit machine, row * 256 + 64, :corrected) }
-  expect tell(edit machine, 0, :corrected).diagnosis == :cell
+  var machine = new_machine(Shape { ..small, rows: 256 }, budget: 0)
+  _ = report_error(edit machine, 0, :corrected)
+  for row in 0..256 { _ = report_error(edit machine, row * 256 + 64, :corrected) }
+  expect report_error(edit machine, 0, :corrected).diagnosis == :cell
 }
 
 test "a raise holds more frames back, and the next report can spend it" {
-  var machine = filled(budget: 0, count: 8)
-  expect tell_corrected(edit machine, [0, 8, 16]).at_risk.size == 4
+  var machine = new_machine(small, budget: 0, pages: 8, fill: :numbered)
+  expect report_corrected(edit machine, [0, 8, 16]).at_risk.size == 4
   machine.layer.raise_budget(3)
   expect machine.layer.budget_left() == 3 and machine.layer.available_frames() == 21
   expect machine.layer.retired_count() == 0 and machine.layer.frame_of(0) == Frame(0)
-  expect tell_corrected(edit machine, [256, 264, 272]).retired == [Frame(4), 5, 6]
+  expect report_corrected(edit machine, [256, 264, 272]).retired == [Frame(4), 5, 6]
 }
 
 test "a raise is refused for a bad number or for want of frames, and changes nothing" {
-  var machine = filled(budget: 2, count: 8)
+  var machine = new_machine(small, budget: 2, pages: 8, fill: :numbered)
   extra = each(Int.min_value(), -1, 31, Int.max_value())
   expect machine.layer.raise_budget(extra) fails :out_of_range
   expect machine.layer.raise_budget(each(23, 30)) fails :too_few_frames
@@ -348,30 +317,24 @@ test "a raise is refused for a bad number or for want of frames, and changes not
 }
 
 test "a raise first covers frames retired past the budget, and leaves waiting pages theirs" {
-  var machine = filled(budget: 0, count: 32)
+  var machine = new_machine(small, budget: 0, pages: 32, fill: :numbered)
   machine.save(1, 0)
-  expect tell(edit machine, 0, :uncorrectable).waiting == [Page(0)]
+  expect report_error(edit machine, 0, :uncorrectable).waiting == [Page(0)]
   machine.layer.unmap(1, 31)
   expect machine.layer.raise_budget(2) fails :too_few_frames
   machine.layer.raise_budget(1)
   expect machine.layer.budget_left() == 0 and machine.read(1, 0) == 100
 }
 
-// Reports an uncorrectable error in the page's frame.
-fn hit(edit machine: Machine, page: Page) -> Outcome {
-  frame = machine.layer.frame_of(page) else panic("the page is in a frame")
-  tell(edit machine, machine.dram.geometry.start_of(frame), :uncorrectable)
-}
-
 // Tasks 1, 2 and 3 own page 0, which was saved with 42, written with 43 and then lost.
 fn shared_and_lost() -> Machine {
-  var machine = small(budget: 0)
+  var machine = new_machine(small, budget: 0)
   machine.map(1, 0)
   for other in [Task(2), 3] { machine.layer.share(1, 0, other) }
   machine.write(1, 0, 0, 42)
   machine.save(1, 0)
   machine.write(2, 0, 0, 43)
-  expect hit(edit machine, 0).harmed() == [Task(1), 2, 3]
+  expect report_unreadable(edit machine, 0).harmed() == [Task(1), 2, 3]
   machine
 }
 
@@ -404,7 +367,7 @@ test "a restarted page is lost again once only owners that are cut off are left"
   expect machine.read(9, 0) == 42
   if each(false, true) {
     machine.dram.is_store_down = true
-    expect hit(edit machine, 0).waiting == [Page(0)]
+    expect report_unreadable(edit machine, 0).waiting == [Page(0)]
     machine.dram.is_store_down = false
   }
 
@@ -423,7 +386,7 @@ test "any owner can restart a page that an error loses again" {
   var machine = shared_and_lost()
   machine.restart(1, 0, :zeros)
   machine.write(1, 0, 0, 7)
-  expect hit(edit machine, 0).harmed() == [Task(1), 2, 3]
+  expect report_unreadable(edit machine, 0).harmed() == [Task(1), 2, 3]
   machine.restart(2, 0, :stored)
   expect machine.read(2, 0) == 42
   expect machine.read(each(1, 3), 0) fails :lost
@@ -432,7 +395,7 @@ test "any owner can restart a page that an error loses again" {
 test "a page that's restarted from zeros is reloaded as zeros, and not from its old save" {
   var machine = shared_and_lost()
   machine.restart(1, 0, :zeros)
-  expect hit(edit machine, 0).harmed().is_empty() and machine.read(1, 0) == 0
+  expect report_unreadable(edit machine, 0).harmed().is_empty() and machine.read(1, 0) == 0
   expect machine.read(2, 0) fails :lost
 }
 
@@ -451,19 +414,8 @@ test "a restart is refused for the first reason that applies" {
   expect machine.layer.frame_of(0) == Frame(6) and machine.layer.available_frames() == 1
 }
 
-// There are 256 frames. Task 1 has the first `count` pages. Page n is in frame n, and holds 42.
-fn large(budget: Int, count: Int) -> Machine {
-  var machine = Machine(Geometry(Shape { banks: 2, rows: 128, columns: 512 }), budget)
-  for n in 0..count {
-    machine.map(1, Page(u32(n)))
-    machine.write(1, Page(u32(n)), 0, 42)
-  }
-
-  machine
-}
-
 fn written_since_save() -> Machine {
-  var machine = large(budget: 0, count: 1)
+  var machine = new_machine(large, budget: 0, pages: 1)
   machine.save(1, 0)
   machine.write(1, 0, 0, 43)
   machine
@@ -471,7 +423,7 @@ fn written_since_save() -> Machine {
 
 fn lost_since_save() -> Machine {
   var machine = written_since_save()
-  _ = hit(edit machine, 0)
+  _ = report_unreadable(edit machine, 0)
   expect machine.read(1, 0) fails :lost
   machine
 }
@@ -482,8 +434,8 @@ test "a restart from the store gives the last save, which is then the clean copy
   expect machine.read(1, 0) == 42
   expect machine.layer.available_frames() == 254 and machine.layer.retired_count() == 1
 
-  outcome = hit(edit machine, 0)
-  expect outcome.reloaded.map(move => move.page) == [Page(0)] and outcome.harmed().is_empty()
+  outcome = report_unreadable(edit machine, 0)
+  expect pages_of(outcome.reloaded) == [Page(0)] and outcome.harmed().is_empty()
   expect machine.read(1, 0) == 42
 }
 
@@ -510,8 +462,8 @@ test "a task keeps its lost page if the store is down, and can restart it later"
 }
 
 test "only an owner can restart a page, and only from zeros if it was never saved" {
-  var machine = large(budget: 0, count: 1)
-  _ = hit(edit machine, 0)
+  var machine = new_machine(large, budget: 0, pages: 1)
+  _ = report_unreadable(edit machine, 0)
   expect machine.restart(2, 0, :zeros) fails :not_owner
   for page in [Page(1), 256] { expect machine.restart(1, page, :zeros) fails :not_owner }
   expect machine.restart(1, 0, :stored) fails :load_failed
@@ -520,8 +472,8 @@ test "only an owner can restart a page, and only from zeros if it was never save
 }
 
 test "a restart doesn't take a frame that's held back" {
-  var machine = large(budget: 2, count: 254)
-  _ = hit(edit machine, 0)
+  var machine = new_machine(large, budget: 2, pages: 254)
+  _ = report_unreadable(edit machine, 0)
   machine.map(2, 254)
   expect machine.restart(1, 0, :zeros) fails :out_of_memory
   machine.layer.unmap(1, 9)
@@ -530,10 +482,10 @@ test "a restart doesn't take a frame that's held back" {
 }
 
 test "a page that waits can't be restarted, and a restart doesn't take its frame" {
-  var machine = large(budget: 0, count: 256)
+  var machine = new_machine(large, budget: 0, pages: 256)
   machine.save(1, 5)
-  expect hit(edit machine, 0).harmed() == [Task(1)]
-  expect hit(edit machine, 5).waiting == [Page(5)]
+  expect report_unreadable(edit machine, 0).harmed() == [Task(1)]
+  expect report_unreadable(edit machine, 5).waiting == [Page(5)]
   expect machine.restart(1, 5, each(Source.all)) fails :not_lost
   machine.layer.unmap(1, 9)
   expect machine.restart(1, 0, :zeros) fails :out_of_memory
@@ -541,9 +493,9 @@ test "a page that waits can't be restarted, and a restart doesn't take its frame
 }
 
 test "a page that's restarted in a faulty frame is at risk" {
-  var machine = large(budget: 0, count: 256)
-  _ = hit(edit machine, 9)
-  _ = tell_corrected(edit machine, [0, 8, 16])
+  var machine = new_machine(large, budget: 0, pages: 256)
+  _ = report_unreadable(edit machine, 9)
+  _ = report_corrected(edit machine, [0, 8, 16])
   machine.layer.unmap(1, 1)
   machine.restart(1, 9, :zeros)
   expect machine.layer.pages_at_risk() == [
@@ -560,20 +512,13 @@ test "a machine hands over queued reports before a restart" {
   expect machine.read(1, 0) == 42
 }
 
-// Like `hit`, but the memory has the error, and a scrub finds it.
-fn flip_and_scrub(edit machine: Machine, page: Page) {
-  frame = machine.layer.frame_of(page) else panic("the page is in a frame")
-  machine.dram.flip(machine.dram.geometry.start_of(frame), :uncorrectable)
-  machine.scrub(frame)
-}
-
 test "a restart only gets an earlier page's save if this page was mapped from the store" {
-  var machine = large(budget: 0, count: 1)
+  var machine = new_machine(large, budget: 0, pages: 1)
   machine.save(1, 0)
   machine.layer.end_task(1)
   machine.map(2, 0)
   machine.write(2, 0, 0, 7)
-  flip_and_scrub(edit machine, 0)
+  flip_and_scrub(edit machine, frame_holding(machine, 0))
   expect machine.restart(2, 0, :stored) fails :load_failed
   expect machine.read(2, 0) fails :lost
   expect machine.layer.available_frames() == 255
@@ -582,13 +527,13 @@ test "a restart only gets an earlier page's save if this page was mapped from th
   machine.map(2, 0, :stored)
   expect machine.read(2, 0) == 42
   machine.write(2, 0, 0, 7)
-  flip_and_scrub(edit machine, 0)
+  flip_and_scrub(edit machine, frame_holding(machine, 0))
   machine.restart(2, 0, :stored)
   expect machine.read(2, 0) == 42
 }
 
 test "a page's save outlasts the owner that made it, a failed save and a restart from zeros" {
-  var machine = large(budget: 0, count: 1)
+  var machine = new_machine(large, budget: 0, pages: 1)
   machine.layer.share(1, 0, 2)
   machine.save(2, 0)
   machine.layer.end_task(2)
@@ -597,36 +542,12 @@ test "a page's save outlasts the owner that made it, a failed save and a restart
   expect machine.save(1, 0) fails :save_failed
   machine.dram.is_store_down = false
 
-  flip_and_scrub(edit machine, 0)
+  flip_and_scrub(edit machine, frame_holding(machine, 0))
   machine.restart(1, 0, :zeros)
   machine.write(1, 0, 0, 44)
-  flip_and_scrub(edit machine, 0)
+  flip_and_scrub(edit machine, frame_holding(machine, 0))
   machine.restart(1, 0, :stored)
   expect machine.read(1, 0) == 42
-}
-
-fn row(n: u32) -> Line { :row(Row { bank: 0, row: n }) }
-fn column(n: u16) -> Line { :column(Column { bank: 0, column: n }) }
-
-fn address_of(machine: Machine, row: u32, column: u16) -> Int {
-  machine.dram.geometry.encode(Cell { bank: 0, row, column }) else panic("it's in the memory")
-}
-
-fn all_frames(machine: Machine) -> List<Frame> {
-  List.filled_by(machine.dram.geometry.frame_count(), n => Frame(u32(n)))
-}
-
-fn retired_frames(machine: Machine) -> List<Frame> {
-  all_frames(machine).filter(frame => machine.layer.is_retired(frame))
-}
-
-// Scrubs each frame that isn't retired, in order.
-fn patrol(edit machine: Machine) -> List<Outcome> {
-  for frame in all_frames(machine) {
-    if not machine.layer.is_retired(frame) { machine.scrub(frame) }
-  }
-
-  machine.take_outcomes()
 }
 
 fn condemned(outcomes: [Outcome]) -> List<Line> {
@@ -634,7 +555,7 @@ fn condemned(outcomes: [Outcome]) -> List<Line> {
 }
 
 test "three failing rows don't condemn a column" {
-  var machine = large(budget: 16, count: 200)
+  var machine = new_machine(large, budget: 16, pages: 200)
   for line in [row(10), row(50), row(90)] {
     machine.dram.now += 1h
     machine.dram.damage(:line(line), :corrected)
@@ -648,7 +569,7 @@ test "three failing rows don't condemn a column" {
 }
 
 test "two failing columns don't help to condemn a row" {
-  var machine = Machine(Geometry(Shape { banks: 2, rows: 128, columns: 1024 }), 300)
+  var machine = new_machine(Shape { ..large, columns: 1024 }, budget: 300)
   for line in [column(5), column(300)] { machine.dram.damage(:line(line), :corrected) }
   expect condemned(patrol(edit machine)) == [column(5), column(300)]
   expect machine.layer.retired_count() == 256
@@ -665,28 +586,30 @@ test "two failing columns don't help to condemn a row" {
 }
 
 test "the error that condemns a row doesn't count toward its column, but the others there do" {
-  var machine = large(budget: 16, count: 0)
+  var machine = new_machine(large, budget: 16)
   cells: List<(u32, u16)> = [(10, 5), (20, 5), (30, 6), (30, 7), (30, 5)]
   addresses = cells.map(cell => address_of(machine, cell.0, cell.1))
-  expect tell_corrected(edit machine, addresses).diagnosis == :line(row(30))
+  expect report_corrected(edit machine, addresses).diagnosis == :line(row(30))
 
-  repeat = tell(edit machine, address_of(machine, 10, 5), :corrected)
+  repeat = report_error(edit machine, address_of(machine, 10, 5), :corrected)
   expect repeat.diagnosis == :cell and repeat.retired == [Frame(20)]
-  expect tell(edit machine, address_of(machine, 40, 5), :corrected).diagnosis == :line(column(5))
+  expect report_error(edit machine, address_of(machine, 40, 5), :corrected).diagnosis
+    == :line(column(5))
 }
 
 test "an earlier error still counts if it only shares a frame with a condemned line" {
-  var machine = large(budget: 0, count: 0)
+  var machine = new_machine(large, budget: 0)
   cells: List<(u32, u16)> = [(1, 6), (1, 7), (10, 5), (20, 5), (30, 5)]
   addresses = cells.map(cell => address_of(machine, cell.0, cell.1))
-  expect tell_corrected(edit machine, addresses).diagnosis == :line(column(5))
-  expect tell(edit machine, address_of(machine, 1, 300), :corrected).diagnosis == :line(row(1))
+  expect report_corrected(edit machine, addresses).diagnosis == :line(column(5))
+  expect report_error(edit machine, address_of(machine, 1, 300), :corrected).diagnosis
+    == :line(row(1))
 }
 
 // Page 0 has a bad cell, whose two reports are still queued. Frame 1 is free, and is the next to be
 // handed out, but its first word is unreadable.
 fn with_unreadable_spare(is_for_good: Bool) -> Machine {
-  var machine = large(budget: 4, count: 1)
+  var machine = new_machine(large, budget: 4, pages: 1)
   machine.dram.damage(:cell(Cell { bank: 0, row: 0, column: 3 }), :corrected)
   if is_for_good {
     machine.dram.damage(:cell(Cell { bank: 0, row: 0, column: 256 }), :uncorrectable)

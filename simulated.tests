@@ -2,12 +2,12 @@ import random
 import ./geometry { Row, Shape }
 
 // Each frame is one row of 8 words.
-fn small() -> Dram {
+fn four_rows() -> Dram {
   Dram(Geometry(Shape { banks: 1, rows: 4, columns: 8, page_bytes: 64 }))
 }
 
 test "a flip that's corrected is reported once" {
-  var dram = small()
+  var dram = four_rows()
   dram.now = 5s
   dram.write(72, 9)
   dram.flip(75, :corrected)
@@ -17,7 +17,7 @@ test "a flip that's corrected is reported once" {
 }
 
 test "an uncorrectable flip lasts until the word is written" {
-  var dram = small()
+  var dram = four_rows()
   dram.flip(72, :uncorrectable)
   dram.flip(72, :corrected)
   expect dram.read(72) is none and dram.read(72) is none
@@ -31,14 +31,14 @@ test "an uncorrectable flip lasts until the word is written" {
 }
 
 test "each word of a damaged line is reported, even after a write" {
-  var dram = small()
+  var dram = four_rows()
   dram.damage(:line(:row(Row { bank: 0, row: 2 })), :corrected)
   dram.write(128, 1)
   expect dram.scrub(1) and dram.reports.size == 0
   expect dram.scrub(2) and dram.reports.size == 8
 }
 
-test "a frame can be copied, saved and loaded, unless it's unreadable" with Memory = small() {
+test "a frame can be copied, saved and loaded, unless it's unreadable" with Memory = four_rows() {
   Memory.write(8, 42)
   expect not Memory.load(7, 2)
   expect Memory.transfer(0, 1) and Memory.save(7, 1) and Memory.load(7, 2)
