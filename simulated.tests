@@ -1,5 +1,6 @@
 import random
 import ./geometry { Row, Shape }
+import ./model { PlainDamage }
 
 // Each frame is one row of 8 words.
 fn four_rows() -> Dram {
@@ -48,31 +49,6 @@ test "a frame can be copied, saved and loaded, unless it's unreadable" with Memo
   expect not Memory.transfer(0, 3) and not Memory.save(7, 0)
   Memory.is_store_down = true
   expect not Memory.save(7, 1) and not Memory.load(7, 2)
-}
-
-// Keeps all of its damage in two lists, and searches both for each word.
-data PlainDamage {
-  geometry: Geometry,
-  defects: List<(Site, Severity)> = [],
-  flips: List<(Int, Severity)> = [],
-  reports: List<Report> = [],
-}
-
-fn PlainDamage.read(edit self, address: Int) -> Bool {
-  cell = @geometry.decode(address) else panic("it's in the memory")
-  sites: List<Site> = [:cell(cell), :line(cell.whole_row()), :line(cell.whole_column())]
-  flipped = @flips.filter(flip => flip.0 / 8 == address / 8).map(flip => flip.1)
-  if not flipped.has(:uncorrectable) { @cure(address, 8) }
-
-  errors = flipped + @defects.filter(defect => sites.has(defect.0)).map(defect => defect.1)
-  severity: Severity = if errors.has(:uncorrectable) { :uncorrectable } else { :corrected }
-  if not errors.is_empty() { @reports.push(Report { address, severity, at: 0s }) }
-  severity == :corrected
-}
-
-// Removes the flips in the word or the frame, of this size, that holds an address.
-fn PlainDamage.cure(edit self, address: Int, size: Int) {
-  @flips.retain(flip => flip.0 / size != address / size)
 }
 
 fn any_shape(edit rng: random.Rng) -> Shape {
