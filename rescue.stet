@@ -4,12 +4,6 @@ part of retire
 
 pub data PageAtRisk { page: Page, frame: Frame, owners: List<Task>, has_clean_copy: Bool }
 
-pub data NegativeLimit { limit: Int }
-
-NegativeLimit is Shown {
-  fn text(self) -> Text { "a rescue can't have a limit of {@limit} steps" }
-}
-
 // Lists every page whose frame has a bad cell or is on a condemned line. Those with no clean copy
 // come first, and each group is in order of frame.
 pub fn Layer.pages_at_risk(self) -> List<PageAtRisk> {
@@ -149,101 +143,4 @@ fn next_in(set: BitSet, edit from: Int) -> Size? {
   found = set.first_from(from)
   from = found else Int.max_value()
   found
-}
-
-// The claims above are written in terms of these definitions, which are never compiled.
-
-pub spec fn Layer.is_at_risk(self, page: Page) -> Bool {
-  @frame_of(page) is some(frame) and not @frames.is_sound(frame)
-}
-
-spec fn Layer.is_described_by(self, risk: PageAtRisk) -> Bool {
-  @frame_of(risk.page) == risk.frame
-    and risk.has_clean_copy == (@clean_copy(risk.page) is not none)
-    and every task: Task { risk.owners.has(task) == @owns(task, risk.page) }
-}
-
-spec fn Layer.is_rescued_before(self, frame: Frame, other: Frame) -> Bool {
-  if @stake(frame) == @stake(other) {
-    Int(frame) < Int(other)
-  } else {
-    @stake(frame) is :only_copy or @stake(other) is :nothing
-  }
-}
-
-spec fn Layer.is_faulty(self, frame: Frame) -> Bool {
-  Int(frame) < @frames.count() and not @frames.is_sound(frame) and not @is_retired(frame)
-}
-
-// Whether a faulty frame has been emptied or retired.
-spec fn Layer.is_vacated(self, before: Layer, frame: Frame) -> Bool {
-  Int(frame) < @frames.count()
-    and before.is_faulty(frame)
-    and (@is_retired(frame) or @frames.holder(frame) != before.frames.holder(frame))
-}
-
-spec fn Layer.rescues_in_order(self, before: Layer) -> Bool {
-  every gone: Frame {
-    every kept: Frame {
-      if @is_vacated(before, gone) and before.is_faulty(kept) and not @is_vacated(before, kept) {
-        before.is_rescued_before(gone, kept)
-      }
-    }
-  }
-}
-
-// A vacated frame is retired, or is free if the budget is spent. No other frame is retired.
-spec fn Layer.retires_what_it_can(self, before: Layer) -> Bool {
-  every frame: Frame {
-    if @is_vacated(before, frame) {
-      @is_retired(frame) or (@frames.is_free(frame) and @budget_left() == 0)
-    } else {
-      @is_retired(frame) == before.is_retired(frame)
-    }
-  }
-}
-
-// No page stays at risk while the budget goes to an empty frame.
-spec fn Layer.keeps_budget_for_pages(self, before: Layer) -> Bool {
-  every page: Page {
-    every frame: Frame {
-      if @is_at_risk(page) and before.frames.is_free(frame) { not @is_retired(frame) }
-    }
-  }
-}
-
-// Unless a frame was unreadable, the budget is kept to, and as many pages can be mapped as before.
-spec fn Layer.keeps_room(self, before: Layer) -> Bool {
-  Memory.transfer returned false
-    or (@is_within_budget(before) and @available_frames() == before.available_frames())
-}
-
-// A page that leaves its frame is moved intact, unless the memory said that it's unreadable. Then
-// the frame is retired, and the page is lost just if it had no clean copy.
-spec fn Layer.harms_only_unreadable(self, before: Layer, done: Actions) -> Bool {
-  every page: Page {
-    if before.frame_of(page) is some(from) and @frame_of(page) != from {
-      (@frame_of(page) is not none and is_moved(done.moved, page))
-        or (Memory.transfer(from) returned false
-          and @is_retired(from)
-          and @is_lost(page) == (before.clean_copy(page) is none))
-    }
-  }
-}
-
-// There's a step for each page, and for each retired frame that was free.
-spec fn Layer.steps_in(self, done: Actions) -> Int {
-  pages_named(done) + done.retired.count(frame => @frames.is_free(frame))
-}
-
-spec fn pages_named(done: Actions) -> Int {
-  done.moved.size + done.reloaded.size + done.waiting.size + done.lost.size
-}
-
-spec fn Layer.is_settled(self) -> Bool {
-  if any page: Page { @is_at_risk(page) } {
-    not @frames.has_sound_spare()
-  } else {
-    @budget_left() == 0 or every frame: Frame { not @is_faulty(frame) }
-  }
 }
