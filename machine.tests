@@ -2,8 +2,99 @@
 
 import random
 import ./geometry { Cell, Shape }
-import ./helpers { flip_and_queue, flip_and_scrub, new_machine, small }
+import ./helpers {
+  at_risk, column, flip_and_queue, flip_and_scrub, large, new_machine, pages_of,
+  report_corrected_at, retired_frames, row, small,
+}
 import ./model { Kind, Run, any_setup }
+import ./outcome { Move }
+
+test "a report that's still in the memory's queue only harms those who had the page" {
+  var machine = new_machine(small, budget: 4, pages: 1, fill: :numbered)
+  flip_and_queue(edit machine, 0, offset: 8)
+  machine.layer.end_task(1)
+  machine.map(2, 9)
+  machine.write(2, 9, 0, 42)
+  expect machine.read(2, 9) == 42 and machine.take_outcomes().all(one => one.lost.is_empty())
+}
+
+test "a page whose report is still in the queue is reloaded before it's written" {
+  var machine = new_machine(small, budget: 4, pages: 1, fill: :numbered)
+  machine.save(1, 0)
+  flip_and_queue(edit machine, 0, offset: 8)
+  machine.write(1, 0, 16, 42)
+  expect machine.read(1, 0, 16) == 42 and machine.read(1, 0) == 100
+}
+
+test "a machine hands over queued reports before a restart" {
+  var machine = new_machine(large, budget: 0, pages: 1)
+  machine.save(1, 0)
+  machine.write(1, 0, 0, 43)
+  machine.dram.flip(0, :uncorrectable)
+  expect machine.dram.read(0) is none
+  machine.restart(1, 0, :stored)
+  expect machine.read(1, 0) == 42
+}
+
+test "a machine hands over queued reports before and after a rescue" {
+  var machine = new_machine(large, budget: 0, pages: 1, fill: :unwritten)
+  machine.write(1, 0, 0, 42)
+  machine.dram.damage(:line(row(0)), :corrected)
+  for address in [0, 8, 16] { _ = machine.dram.read(address) }
+  expect machine.rescue(1) == Rescue { moved: [Move { page: 0, from: 0, to: 2 }], still_at_risk: 0 }
+  expect machine.dram.next_report() is none and machine.read(1, 0) == 42
+  expect machine.rescue(-1) fails NegativeLimit { limit: -1 }
+}
+
+test "a machine counts the pages that a rescue's own reports put at risk" {
+  var machine = new_machine(large, budget: 0, pages: 3, fill: :unwritten)
+  for _ in 0..2 { report_corrected_at(edit machine, row: 0, column: 9) }
+  for n in [u32(50), 60] { report_corrected_at(edit machine, row: n, column: 0) }
+  machine.dram.damage(:line(column(0)), :corrected)
+  expect at_risk(machine) == [Page(0)]
+
+  // Copying page 0 shows a third cell of the column, which is in every even frame.
+  first = machine.rescue(10)
+  expect pages_of(first.moved) == [Page(0)] and first.still_at_risk == 1
+  second = machine.rescue(10)
+  expect pages_of(second.moved) == [Page(2)] and second.still_at_risk == 0
+}
+
+// Page 0 has a bad cell, whose two reports are still queued. Frame 1 is free, and is the next to be
+// handed out, but its first word is unreadable.
+fn with_unreadable_spare(is_for_good: Bool) -> Machine {
+  var machine = new_machine(large, budget: 4, pages: 1)
+  machine.dram.damage(:cell(Cell { bank: 0, row: 0, column: 3 }), :corrected)
+  if is_for_good {
+    machine.dram.damage(:cell(Cell { bank: 0, row: 0, column: 256 }), :uncorrectable)
+  } else {
+    machine.dram.flip(4096, :uncorrectable)
+  }
+
+  for _ in 0..2 { _ = machine.dram.read(24) }
+  machine
+}
+
+fn expect_no_harm(edit machine: Machine) {
+  expect machine.read(1, 0) == 42 and retired_frames(machine) == [Frame(0), 1]
+  outcomes = machine.take_outcomes()
+  expect outcomes.all(outcome => outcome.harmed().is_empty())
+
+  // The last report comes from copying the page.
+  expect outcomes.map(outcome => outcome.cell.column) == [u16(3), 3, 256, 3]
+}
+
+test "a page isn't lost to a queued report about a frame that was free" {
+  var machine = with_unreadable_spare(is_for_good: each(false, true))
+  expect machine.dram.read(4096) is none
+  expect_no_harm(edit machine)
+}
+
+test "a page isn't lost to a scrub of a free frame while its own reports are queued" {
+  var machine = with_unreadable_spare(is_for_good: each(false, true))
+  machine.scrub(1)
+  expect_no_harm(edit machine)
+}
 
 type Two = u32 where it < 2
 type Call = map(Source) | restart(Source) | read | write(u64) | save

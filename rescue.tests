@@ -1,6 +1,8 @@
+// Listing and rescuing the pages at risk.
+
 import ./helpers {
-  at_risk, column, flip_and_scrub, large, new_machine, pages_of, report_corrected_at,
-  report_failing_row, row,
+  at_risk, flip_and_scrub, large, new_machine, pages_of, report_corrected_at, report_failing_row,
+  row,
 }
 import ./machine { Machine }
 
@@ -144,30 +146,6 @@ test "a rescue uses a frame that's held back" {
   expect machine.layer.available_frames() == 0
   move = Move { page: 0, from: 0, to: 255 }
   expect rescue(edit machine, 10) == Rescue { moved: [move], retired: [0], still_at_risk: 1 }
-}
-
-test "a machine hands over queued reports before and after a rescue" {
-  var machine = new_machine(large, budget: 0, pages: 1, fill: :unwritten)
-  machine.write(1, 0, 0, 42)
-  machine.dram.damage(:line(row(0)), :corrected)
-  for address in [0, 8, 16] { _ = machine.dram.read(address) }
-  expect machine.rescue(1) == Rescue { moved: [Move { page: 0, from: 0, to: 2 }], still_at_risk: 0 }
-  expect machine.dram.next_report() is none and machine.read(1, 0) == 42
-  expect machine.rescue(-1) fails NegativeLimit { limit: -1 }
-}
-
-test "a machine counts the pages that a rescue's own reports put at risk" {
-  var machine = new_machine(large, budget: 0, pages: 3, fill: :unwritten)
-  for _ in 0..2 { report_corrected_at(edit machine, row: 0, column: 9) }
-  for n in [u32(50), 60] { report_corrected_at(edit machine, row: n, column: 0) }
-  machine.dram.damage(:line(column(0)), :corrected)
-  expect at_risk(machine) == [Page(0)]
-
-  // Copying page 0 shows a third cell of the column, which is in every even frame.
-  first = machine.rescue(10)
-  expect pages_of(first.moved) == [Page(0)] and first.still_at_risk == 1
-  second = machine.rescue(10)
-  expect pages_of(second.moved) == [Page(2)] and second.still_at_risk == 0
 }
 
 test "the README's rescue" {
