@@ -69,17 +69,26 @@ pub fn report_unreadable(edit machine: Machine, page: Page) -> Outcome {
   report_error(edit machine, address, :uncorrectable)
 }
 
-// Each `flip_` helper really makes a word of the frame unreadable. This one leaves the report in
-// the memory's queue.
+// Each `flip_` helper really upsets the memory. This one makes a word unreadable, and leaves the
+// report in the memory's queue.
 pub fn flip_and_queue(edit machine: Machine, frame: Frame, offset: Int = 0) {
   machine.dram.flip(machine.dram.geometry.start_of(frame) + offset, :uncorrectable)
   _ = machine.dram.scrub(frame)
 }
 
-// The machine hands over the report at once.
+// This one makes a word unreadable, and has the machine hand over the report at once.
 pub fn flip_and_scrub(edit machine: Machine, frame: Frame, offset: Int = 0) {
   machine.dram.flip(machine.dram.geometry.start_of(frame) + offset, :uncorrectable)
   machine.scrub(frame)
+}
+
+// Gives a cell a corrected error, scrubs its frame, and returns the outcome.
+pub fn flip_corrected_at(edit machine: Machine, row: u32, column: u16) -> Outcome {
+  address = address_of(machine, row, column)
+  machine.dram.flip(address, :corrected)
+  machine.scrub(machine.dram.geometry.frame_of(address))
+  [outcome] = machine.take_outcomes() else panic("one report")
+  outcome
 }
 
 // Scrubs each frame that isn't retired, in order.

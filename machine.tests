@@ -96,6 +96,48 @@ test "a page isn't lost to a scrub of a free frame while its own reports are que
   expect_no_harm(edit machine)
 }
 
+test "a page stays at risk if the only spare has a queued uncorrectable error" {
+  var machine = new_machine(large, budget: 1, pages: 255)
+  machine.dram.damage(:cell(Cell { bank: 0, row: 0, column: 3 }), :corrected)
+  machine.dram.flip(1_044_480, :uncorrectable)
+  for address in [24, 24, 1_044_480] { _ = machine.dram.read(address) }
+  expect machine.read(1, 0) == 42 and machine.layer.frame_of(0) == Frame(0)
+
+  [first, second, third] = machine.take_outcomes() else panic("three reports")
+  expect second.diagnosis == :cell and second.retired.is_empty() and second.at_risk == [Page(0)]
+  expect third.retired == [Frame(255)] and machine.layer.budget_left() == 0
+  expect [first, second, third].all(outcome => outcome.harmed().is_empty())
+}
+
+test "a clean page that's reloaded into a frame with a queued uncorrectable error then waits" {
+  var machine = new_machine(large, budget: 1, pages: 255)
+  machine.save(1, 0)
+  for address in [0, 1_044_480] { machine.dram.flip(address, :uncorrectable) }
+  for address in [0, 1_044_480] { _ = machine.dram.read(address) }
+  expect machine.read(1, 0) fails :out_of_memory
+
+  [first, second] = machine.take_outcomes() else panic("two reports")
+  expect first.reloaded == [Move { page: 0, from: 0, to: 255 }] and first.retired == [Frame(0)]
+  expect second.retired == [Frame(255)] and second.waiting == [Page(0)]
+  expect first.harmed().is_empty() and second.harmed().is_empty()
+
+  machine.layer.unmap(1, 9)
+  expect machine.read(1, 0) == 42 and machine.layer.frame_of(0) == Frame(9)
+}
+
+test "a share leaves the queue alone, and a refused read hands it over" {
+  var machine = new_machine(large, budget: 0, pages: 1)
+  machine.dram.flip(0, :uncorrectable)
+  _ = machine.dram.read(0)
+  machine.layer.share(1, 0, 2)
+  expect machine.take_outcomes().is_empty()
+  expect machine.read(3, 0) fails :not_owner
+
+  [outcome] = machine.take_outcomes() else panic("one report")
+  expect outcome.lost.map(loss => loss.page) == [Page(0)] and outcome.retired == [Frame(0)]
+  expect outcome.harmed() == [Task(1), 2]
+}
+
 type Two = u32 where it < 2
 type Call = map(Source) | restart(Source) | read | write(u64) | save
 data Step { damaged: Two?, ended: Two?, task: Two, page: Two, call: Call }

@@ -2,8 +2,8 @@
 
 import ./geometry { Shape }
 import ./helpers {
-  address_of, column, large, new_machine, pages_of, patrol, report_corrected, report_error,
-  report_unreadable, retired_frames, row, small,
+  address_of, column, flip_corrected_at, large, new_machine, pages_of, patrol, report_corrected,
+  report_error, report_unreadable, retired_frames, row, small,
 }
 
 test "a report from outside the memory is refused" {
@@ -83,6 +83,17 @@ test "an earlier error still counts if it only shares a frame with a condemned l
   expect report_corrected(edit machine, addresses).diagnosis == :line(column(5))
   expect report_error(edit machine, address_of(machine, 1, 300), :corrected).diagnosis
     == :line(row(1))
+}
+
+test "a late report joins errors that are a window before it and a window after" {
+  var machine = new_machine(large, budget: 0)
+  last_at = each(24h, 24h + 1s)
+  errors: List<(u32, Duration)> = [(10, 0s), (20, 48h), (30, last_at)]
+  for (n, at) in errors {
+    machine.dram.now = at
+    diagnosis = flip_corrected_at(edit machine, row: n, column: 5).diagnosis
+    expect diagnosis == if at == 24h { :line(column(5)) } else { :isolated }
+  }
 }
 
 // Moving pages, within the budget

@@ -1,8 +1,8 @@
 // Listing and rescuing the pages at risk.
 
 import ./helpers {
-  at_risk, flip_and_scrub, large, new_machine, pages_of, report_corrected_at, report_failing_row,
-  row,
+  at_risk, flip_and_scrub, flip_corrected_at, large, new_machine, pages_of, report_corrected_at,
+  report_failing_row, row,
 }
 import ./machine { Machine }
 
@@ -117,6 +117,31 @@ test "an unreadable page waits if the store is down, and that's one step" {
   expect machine.read(1, 0) == 42
 }
 
+test "on a condemned row, an unreadable page is lost to a scrub, or waits after a rescue" {
+  var machine = new_machine(large, budget: 0, pages: 2)
+  machine.save(1, 1)
+  for n in [u16(0), 1, 2] { _ = flip_corrected_at(edit machine, row: 0, column: n) }
+  flip_and_scrub(edit machine, 0)
+  [outcome] = machine.take_outcomes() else panic("one report")
+  expect "{outcome}" == """
+    uncorrectable error at bank 0, row 0, column 0: its frame is on a line that's known to be failing
+      lost page 0
+      retired frames: 0
+      harmed tasks: 1
+    """
+
+  machine.dram.is_store_down = true
+  machine.dram.flip(4096, :uncorrectable)
+  expect "{machine.rescue(10)}" == """
+    rescue: 0 still at risk
+      page 1 is waiting to be reloaded
+      retired frames: 1
+    """
+  expect machine.read(1, 1) fails :load_failed
+  machine.dram.is_store_down = false
+  expect machine.read(1, 1) == 42
+}
+
 test "a page that's written while it's at risk goes first, and gets the budget" {
   var machine = new_machine(large, budget: 0, pages: 4, fill: :unwritten)
   report_failing_row(edit machine, 0)
@@ -137,6 +162,19 @@ test "a rescue keeps its budget for a page that has nowhere to go yet" {
   machine.layer.unmap(1, 9)
   move = Move { page: 254, from: 254, to: 9 }
   expect rescue(edit machine, 10) == Rescue { moved: [move], retired: [254], still_at_risk: 0 }
+}
+
+test "a report spends the budget on a free frame if its page has nowhere to go" {
+  var machine = new_machine(large, budget: 1, pages: 255)
+  for n in [u16(0), 1] { _ = flip_corrected_at(edit machine, row: 127, column: n) }
+  third = flip_corrected_at(edit machine, row: 127, column: 2)
+  expect third.diagnosis == :line(row(127)) and third.retired == [Frame(255)]
+  expect third.at_risk == [Page(254)] and machine.layer.budget_left() == 0
+
+  machine.layer.unmap(1, 9)
+  move = Move { page: 254, from: 254, to: 9 }
+  expect machine.rescue(10) == Rescue { moved: [move], still_at_risk: 0 }
+  expect machine.layer.available_frames() == 1
 }
 
 test "a rescue uses a frame that's held back" {
