@@ -5,14 +5,17 @@ part of retire
 // Acts on one error report.
 pub fn Layer.report(edit self, report: Report) -> Outcome fails OutsideMemory uses Memory {
   claim fails == not (0 <= report.address < @geometry.total_bytes())
-  claim @keeps(old self)
+  claim @keeps_owners_and_copies(old self) and @retires_emptied_frames(old self)
 
   // The outcome names all that happened, each thing once, and nothing else.
   claim if succeeds {
     result.cell == @geometry.decode(report.address) and result.severity == report.severity
   }
 
-  claim if succeeds { @accounts_for(old self, result.actions(), Actions {}) }
+  claim if succeeds {
+    @lists_just_what_happened(old self, result.actions(), Actions {})
+  }
+
   claim if succeeds { @lists_owners(result.lost) }
   claim if fails { identical(self, old self) }
 
@@ -113,7 +116,7 @@ pub fn Layer.report(edit self, report: Report) -> Outcome fails OutsideMemory us
   claim if succeeds {
     every page: Page {
       if (old self).frame_of(page) is some(from) and @is_retired(from) {
-        is_moved(result.moved, page)
+        is_listed_as_moved(result.moved, page)
           or @is_reported_unreadable(from, result)
           or Memory.transfer(from) returned false
       }
@@ -246,11 +249,14 @@ inline fn Layer.respond(
 
   spec unreadable = unreadable_frame(severity, reported)
 
-  claim @follows(old self, done, old done)
+  claim @empties_frames_as_listed(old self, done, old done) and @retires_emptied_frames(old self)
   claim @waits_only_for_store(old self) or (old @frames).free_count() == 0
   claim @copies_what_it_can(old self, done, old done, unreadable)
   claim every move in done.moved { unreadable != move.from and @frames.is_sound(move.to) }
-  claim if @frames.has_sound_spare() { @keeps_stakes(old self) and @new_frames_are_sound(old self) }
+  claim if @frames.has_sound_spare() {
+    @leaves_faulty_frames_alone(old self) and @new_frames_are_sound(old self)
+  }
+
   claim every frame in done.retired { endangered.has(frame) or unreadable == frame }
   claim every frame in endangered { @is_dealt_with(frame) }
   claim @retires_in_order(old self, endangered, reported, unreadable)
@@ -270,8 +276,8 @@ inline fn Layer.respond(
   spec so_far = done
   @evacuate(reported, endangered, edit done)
   prove disturbs_no_page_twice(old self, between, self)
-  proof steps_add_up(old self, between, self, old done, so_far, done)
-  prove if @frames.has_sound_spare() { between.keeps_stakes(old self) }
+  proof report_steps_add_up(old self, between, self, old done, so_far, done)
+  prove if @frames.has_sound_spare() { between.leaves_faulty_frames_alone(old self) }
   prove @lists_real_moves(between, done.moved, [])
   prove every move in done.moved {
     not between.is_retired(move.from) and @frames.is_sound(move.to)
@@ -284,13 +290,15 @@ inline fn Layer.respond(
 fn Layer.evacuate(edit self, reported: Frame, endangered: [Frame], edit done: Actions) {
   proved require endangered.has(reported) and @are_suspect(endangered)
 
-  claim @follows(old self, done, old done) and @moves_to_sound_frames(old self)
-  claim @is_within_budget(old self) and @retired_only(old self, endangered + [reported])
+  claim @empties_frames_as_listed(old self, done, old done) and @retires_emptied_frames(old self)
+
+  claim @moves_to_sound_frames(old self)
+  claim @is_within_budget(old self) and @retired_only(old self, endangered)
   claim @waits_only_for_store(old self)
   claim @copies_what_it_can(old self, done, old done, none)
   claim every frame in endangered { @is_dealt_with(frame) }
   claim @retires_in_order(old self, endangered, reported, none)
-  claim @keeps_stakes(old self)
+  claim @leaves_faulty_frames_alone(old self)
 
   for rank, turn in Turn.all {
     invariant @are_suspect(endangered)
@@ -303,11 +311,14 @@ fn Layer.evacuate(edit self, reported: Frame, endangered: [Frame], edit done: Ac
         Int(@turn(each, reported)) >= (if k < i { rank + 1 } else { rank }) or @is_dealt_with(each)
       }
 
-      invariant @follows(old self, done, old done) and @moves_to_sound_frames(old self)
-      invariant @is_within_budget(old self) and @retired_only(old self, endangered + [reported])
+      invariant @empties_frames_as_listed(old self, done, old done)
+        and @retires_emptied_frames(old self)
+
+      invariant @moves_to_sound_frames(old self)
+      invariant @is_within_budget(old self) and @retired_only(old self, endangered)
       invariant @waits_only_for_store(old self)
       invariant @retires_in_order(old self, endangered, reported, none)
-      invariant @keeps_stakes(old self) and @are_suspect(endangered)
+      invariant @leaves_faulty_frames_alone(old self) and @are_suspect(endangered)
       invariant @copies_what_it_can(old self, done, old done, none)
 
       if @frames.budget_left() == 0 { break }
@@ -318,7 +329,7 @@ fn Layer.evacuate(edit self, reported: Frame, endangered: [Frame], edit done: Ac
         @vacate(frame, edit done)
         proof {
           sound_moves_add_up(old self, between, self)
-          steps_add_up(old self, between, self, old done, so_far, done)
+          report_steps_add_up(old self, between, self, old done, so_far, done)
         }
       }
     }

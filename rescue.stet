@@ -19,7 +19,8 @@ pub fn Layer.pages_at_risk(self) -> List<PageAtRisk> {
   numbers = @frames.at_risk.list()
   var only_copies = List<PageAtRisk>(), clean = List<PageAtRisk>()
   for i, n in numbers {
-    invariant @is_group(only_copies, false, numbers[..i]) and @is_group(clean, true, numbers[..i])
+    invariant @is_sorted_group(only_copies, false, numbers[..i])
+      and @is_sorted_group(clean, true, numbers[..i])
     invariant every k in 0..i {
       (any risk in only_copies { Int(risk.frame) == numbers[k] })
         or any risk in clean { Int(risk.frame) == numbers[k] }
@@ -65,14 +66,17 @@ fn Layer.page_at_risk(self, frame: Frame) -> PageAtRisk {
 pub fn Layer.rescue(edit self, limit: Int) -> Rescue fails NegativeLimit uses Memory {
   claim fails == (limit < 0)
   claim if limit <= 0 { identical(self, old self) }
-  claim @keeps_pages(old self) and @moves_to_sound_frames(old self)
-  claim @keeps_room(old self) and @waits_only_for_store(old self)
+  claim @keeps_owners_and_copies(old self) and @moves_to_sound_frames(old self)
+  claim @keeps_budget_and_room(old self) and @waits_only_for_store(old self)
   claim @rescues_in_order(old self) and @retires_what_it_can(old self)
   claim @keeps_budget_for_pages(old self)
   claim if succeeds { @harms_only_unreadable(old self, result.actions()) }
 
   // The result names all that happened, each thing once, and nothing else.
-  claim if succeeds { @accounts_for(old self, result.actions(), Actions {}) }
+  claim if succeeds {
+    @lists_just_what_happened(old self, result.actions(), Actions {})
+  }
+
   claim if succeeds { @lists_owners(result.lost) and were_copied(result.moved, []) }
   claim if succeeds { result.still_at_risk == @frames.at_risk_count }
 
@@ -89,8 +93,9 @@ pub fn Layer.rescue(edit self, limit: Int) -> Rescue fails NegativeLimit uses Me
     invariant if step == 0 { identical(self, old self) }
 
     // The claims above hold after each step. The prover can find these, but they explain its proof.
-    invariant @adds_to(old self, done, Actions {}) and @moves_to_sound_frames(old self)
-    invariant @keeps_room(old self) and @waits_only_for_store(old self)
+    invariant @empties_frames_as_listed(old self, done, Actions {})
+      and @moves_to_sound_frames(old self)
+    invariant @keeps_budget_and_room(old self) and @waits_only_for_store(old self)
     invariant @rescues_in_order(old self) and @retires_what_it_can(old self)
     invariant @harms_only_unreadable(old self, done) and were_copied(done.moved, [])
     invariant (old self).steps_in(done) == step and @has_none_behind(search)

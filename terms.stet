@@ -1,14 +1,23 @@
-// The terms that the layer's claims are written in. They're never compiled.
+// Every term that the layer's claims use, by subject. They're never compiled. Where a term takes
+// `before`, it compares the layer with that earlier one.
 
 part of retire
+
+// One page
 
 spec fn Layer.place(self, page: Page) -> Place {
   if Int(page) < @pages.size { @pages[Int(page)].place } else { :unmapped }
 }
 
 pub spec fn Layer.is_mapped(self, page: Page) -> Bool { @place(page) is not :unmapped }
+
 pub spec fn Layer.is_lost(self, page: Page) -> Bool { @place(page) is :lost }
+
 pub spec fn Layer.is_waiting(self, page: Page) -> Bool { @place(page) is :waiting(_) }
+
+pub spec fn Layer.is_at_risk(self, page: Page) -> Bool {
+  @frame_of(page) is some(frame) and not @frames.is_sound(frame)
+}
 
 spec fn Layer.is_cut_off(self, task: Task, page: Page) -> Bool {
   Int(page) < @pages.size and @pages[Int(page)].owners.is_cut_off(task)
@@ -40,6 +49,12 @@ spec fn Layer.data_from(self, source: Source, page: Page) -> Data {
   if source is :zeros { :zeros } else { @contents.in_store(page) }
 }
 
+spec fn Layer.was_refused_by_store(self, page: Page) -> Bool {
+  @clean_copy(page) == :stored and Memory.load(page) returned false
+}
+
+// What a call changes, and what it leaves alone
+
 // The page has the same frame, copies and owners.
 spec fn Layer.is_unchanged(self, before: Layer, page: Page) -> Bool {
   @pages.size == before.pages.size
@@ -49,12 +64,6 @@ spec fn Layer.is_unchanged(self, before: Layer, page: Page) -> Bool {
 
 spec fn Layer.changes_only(self, before: Layer, changed: Page?) -> Bool {
   every page: Page { changed == page or @is_unchanged(before, page) }
-}
-
-spec fn Layer.new_frames_are_sound(self, before: Layer) -> Bool {
-  every page: Page {
-    if @frame_of(page) is some(frame) and before.frame_of(page) != frame { @frames.is_sound(frame) }
-  }
 }
 
 spec fn Layer.has_same_owners(self, before: Layer, page: Page) -> Bool {
@@ -77,16 +86,9 @@ spec fn Layer.is_given_up(self, before: Layer, task: Task, page: Page) -> Bool {
     }
 }
 
-// What handling an error leaves alone. A page is only disturbed if its frame is retired.
-spec fn Layer.keeps(self, before: Layer) -> Bool {
-  @keeps_pages(before) and every page: Page {
-    if before.frame_of(page) is some(from) and @frame_of(page) != from { @is_retired(from) }
-  }
-}
-
 // No page changes owners, or gains or loses a copy, and a page is only disturbed by leaving its
 // frame. So none comes back once it's lost.
-spec fn Layer.keeps_pages(self, before: Layer) -> Bool {
+spec fn Layer.keeps_owners_and_copies(self, before: Layer) -> Bool {
   identical(@geometry, before.geometry)
     and @frames.budget == before.frames.budget
     and @pages.size == before.pages.size
@@ -104,8 +106,23 @@ spec fn Layer.keeps_pages(self, before: Layer) -> Bool {
     }
 }
 
-spec fn Layer.was_refused_by_store(self, page: Page) -> Bool {
-  @clean_copy(page) == :stored and Memory.load(page) returned false
+spec fn Layer.new_frames_are_sound(self, before: Layer) -> Bool {
+  every page: Page {
+    if @frame_of(page) is some(frame) and before.frame_of(page) != frame { @frames.is_sound(frame) }
+  }
+}
+
+// Pages only leave frames that aren't sound, and only for ones that are. So no page moves twice.
+spec fn Layer.moves_to_sound_frames(self, before: Layer) -> Bool {
+  @new_frames_are_sound(before)
+    and (every page: Page {
+      if before.frame_of(page) is some(frame) and before.frames.is_sound(frame) {
+        @is_unchanged(before, page)
+      }
+    })
+    and if not before.frames.has_sound_spare() {
+      @changes_only(before, none) and not @frames.has_sound_spare()
+    }
 }
 
 spec fn Layer.waits_only_for_store(self, before: Layer) -> Bool {
@@ -114,57 +131,33 @@ spec fn Layer.waits_only_for_store(self, before: Layer) -> Bool {
   }
 }
 
-// Whether a frame holds the bad cell, or part of the failing line, that an outcome found.
-spec fn Layer.is_endangered(self, frame: Frame, outcome: Outcome) -> Bool {
-  match outcome.diagnosis {
-    :isolated | :known_line => false
-    :cell => @geometry.holds(frame, outcome.cell)
-    :line(line) => @geometry.crosses(line, frame)
-  }
-}
-
-spec fn Layer.is_reported_unreadable(self, frame: Frame, outcome: Outcome) -> Bool {
-  outcome.severity is :uncorrectable and @geometry.holds(frame, outcome.cell)
-}
-
-spec fn Layer.goes_first(self, frame: Frame, other: Frame, reported: Frame) -> Bool {
-  @urgency(frame, reported) >= @urgency(other, reported)
-}
-
-// This doesn't use `Turn`, so that a slip in its order can't change the claims too.
-spec fn Layer.urgency(self, frame: Frame, reported: Frame) -> Int {
-  if @stake(frame) is :nothing { return Int(frame == reported) }
-  if frame == reported { 4 } else if @stake(frame) is :only_copy { 3 } else { 2 }
-}
-
-spec fn is_moved(moved: [Move], page: Page) -> Bool {
-  any move in moved { move.page == page }
-}
-
-spec fn were_copied(moves: [Move], earlier: [Move]) -> Bool {
-  every move in moves {
-    earlier.has(move) or Memory.transfer(move.from, move.to) returned true
-  }
-}
-
-spec fn Layer.is_dealt_with(self, frame: Frame) -> Bool {
-  @is_retired(frame)
-    or @budget_left() == 0
-    or not (@frames.is_free(frame) or @frames.has_sound_spare())
-}
-
-spec fn Layer.is_within_budget(self, before: Layer) -> Bool {
-  @retired_count() <= max(before.retired_count(), @frames.budget)
-}
-
 spec fn Layer.retired_only(self, before: Layer, allowed: [Frame]) -> Bool {
   every frame: Frame {
     allowed.has(frame) or @is_retired(frame) == before.is_retired(frame)
   }
 }
 
+// A page only leaves a frame that's retired. That's so in a report, but a rescue with no budget
+// frees the frame instead.
+spec fn Layer.retires_emptied_frames(self, before: Layer) -> Bool {
+  every page: Page {
+    if before.frame_of(page) is some(from) and @frame_of(page) != from { @is_retired(from) }
+  }
+}
+
+spec fn Layer.is_within_budget(self, before: Layer) -> Bool {
+  @retired_count() <= max(before.retired_count(), @frames.budget)
+}
+
+// What an outcome or a rescue lists
+
 // Whether `done` adds to `earlier` all that has happened since `before`, and nothing else.
-spec fn Layer.accounts_for(self, before: Layer, done: Actions, earlier: Actions) -> Bool {
+spec fn Layer.lists_just_what_happened(
+  self,
+  before: Layer,
+  done: Actions,
+  earlier: Actions,
+) -> Bool {
   @lists_retired(before, done.retired, earlier.retired)
     and @lists_real_moves(before, done.moved, earlier.moved)
     and @lists_real_moves(before, done.reloaded, earlier.reloaded)
@@ -180,38 +173,32 @@ spec fn Layer.lists_retired(self, before: Layer, retired: [Frame], earlier: [Fra
 }
 
 spec fn Layer.lists_real_moves(self, before: Layer, moves: [Move], earlier: [Move]) -> Bool {
-  every move in moves { earlier.has(move) or @has_made(before, move) }
+  every move in moves { earlier.has(move) or @has_made_move(before, move) }
+}
+
+spec fn Layer.has_made_move(self, before: Layer, move: Move) -> Bool {
+  before.frame_of(move.page) == move.from
+    and @frame_of(move.page) == move.to
+    and move.from != move.to
 }
 
 spec fn Layer.lists_pages(self, before: Layer, done: Actions, earlier: Actions) -> Bool {
   every page: Page {
-    names(done.lost, page)
-        == (names(earlier.lost, page) or (@is_lost(page) and not before.is_lost(page)))
+    is_listed_as_lost(done.lost, page)
+        == (is_listed_as_lost(earlier.lost, page) or (@is_lost(page) and not before.is_lost(page)))
       and done.waiting.has(page)
         == (earlier.waiting.has(page) or (@is_waiting(page) and not before.is_waiting(page)))
       and if @frame_of(page) is some(frame) and before.frame_of(page) != frame {
-        names_move(done, page, frame)
+        is_listed_in_new_frame(done, page, frame)
       }
   }
 }
 
 spec fn Layer.lists_each_page_once(self, before: Layer, done: Actions, earlier: Actions) -> Bool {
   every page: Page {
-    times_named(done, page) == times_named(earlier, page) + Int(@place(page) != before.place(page))
+    times_listed(done, page)
+      == times_listed(earlier, page) + Int(@place(page) != before.place(page))
   }
-}
-
-spec fn Layer.has_made(self, before: Layer, move: Move) -> Bool {
-  before.frame_of(move.page) == move.from
-    and @frame_of(move.page) == move.to
-    and move.from != move.to
-}
-
-spec fn times_named(done: Actions, page: Page) -> Int {
-  done.moved.count(move => move.page == page)
-    + done.reloaded.count(move => move.page == page)
-    + done.waiting.count(each => each == page)
-    + done.lost.count(loss => loss.page == page)
 }
 
 spec fn Layer.lists_owners(self, lost: [Loss]) -> Bool {
@@ -220,18 +207,71 @@ spec fn Layer.lists_owners(self, lost: [Loss]) -> Bool {
   }
 }
 
-spec fn names(lost: [Loss], page: Page) -> Bool {
+// The memory really made each new move.
+spec fn were_copied(moves: [Move], earlier: [Move]) -> Bool {
+  every move in moves {
+    earlier.has(move) or Memory.transfer(move.from, move.to) returned true
+  }
+}
+
+spec fn is_listed_as_moved(moved: [Move], page: Page) -> Bool {
+  any move in moved { move.page == page }
+}
+
+spec fn is_listed_as_lost(lost: [Loss], page: Page) -> Bool {
   any loss in lost { loss.page == page }
 }
 
-spec fn names_move(done: Actions, page: Page, to: Frame) -> Bool {
+// Whether the page is listed as moved or reloaded to this frame.
+spec fn is_listed_in_new_frame(done: Actions, page: Page, to: Frame) -> Bool {
   (any move in done.moved { move.page == page and move.to == to })
     or any move in done.reloaded { move.page == page and move.to == to }
 }
 
-pub spec fn Layer.is_at_risk(self, page: Page) -> Bool {
-  @frame_of(page) is some(frame) and not @frames.is_sound(frame)
+spec fn times_listed(done: Actions, page: Page) -> Int {
+  done.moved.count(move => move.page == page)
+    + done.reloaded.count(move => move.page == page)
+    + done.waiting.count(each => each == page)
+    + done.lost.count(loss => loss.page == page)
 }
+
+spec fn pages_listed(done: Actions) -> Int {
+  done.moved.size + done.reloaded.size + done.waiting.size + done.lost.size
+}
+
+// Reports
+
+// Whether a frame holds the bad cell, or part of the failing line, that an outcome found.
+spec fn Layer.is_endangered(self, frame: Frame, outcome: Outcome) -> Bool {
+  match outcome.diagnosis {
+    :isolated | :known_line => false
+    :cell => @geometry.holds(frame, outcome.cell)
+    :line(line) => @geometry.crosses(line, frame)
+  }
+}
+
+spec fn Layer.is_reported_unreadable(self, frame: Frame, outcome: Outcome) -> Bool {
+  outcome.severity is :uncorrectable and @geometry.holds(frame, outcome.cell)
+}
+
+// The frame is retired, or else the budget is spent or its page has nowhere to go.
+spec fn Layer.is_dealt_with(self, frame: Frame) -> Bool {
+  @is_retired(frame)
+    or @budget_left() == 0
+    or not (@frames.is_free(frame) or @frames.has_sound_spare())
+}
+
+spec fn Layer.goes_first(self, frame: Frame, other: Frame, reported: Frame) -> Bool {
+  @urgency(frame, reported) >= @urgency(other, reported)
+}
+
+// This doesn't use `Turn`, so that a slip in its order can't change the claims too.
+spec fn Layer.urgency(self, frame: Frame, reported: Frame) -> Int {
+  if @stake(frame) is :nothing { return Int(frame == reported) }
+  if frame == reported { 4 } else if @stake(frame) is :only_copy { 3 } else { 2 }
+}
+
+// Rescues
 
 spec fn Layer.is_described_by(self, risk: PageAtRisk) -> Bool {
   @frame_of(risk.page) == risk.frame
@@ -258,6 +298,7 @@ spec fn Layer.is_vacated(self, before: Layer, frame: Frame) -> Bool {
     and (@is_retired(frame) or @frames.holder(frame) != before.frames.holder(frame))
 }
 
+// No frame is vacated while one that comes before it is left.
 spec fn Layer.rescues_in_order(self, before: Layer) -> Bool {
   every gone: Frame {
     every kept: Frame {
@@ -289,7 +330,7 @@ spec fn Layer.keeps_budget_for_pages(self, before: Layer) -> Bool {
 }
 
 // Unless a frame was unreadable, the budget is kept to, and as many pages can be mapped as before.
-spec fn Layer.keeps_room(self, before: Layer) -> Bool {
+spec fn Layer.keeps_budget_and_room(self, before: Layer) -> Bool {
   Memory.transfer returned false
     or (@is_within_budget(before) and @available_frames() == before.available_frames())
 }
@@ -299,7 +340,7 @@ spec fn Layer.keeps_room(self, before: Layer) -> Bool {
 spec fn Layer.harms_only_unreadable(self, before: Layer, done: Actions) -> Bool {
   every page: Page {
     if before.frame_of(page) is some(from) and @frame_of(page) != from {
-      (@frame_of(page) is not none and is_moved(done.moved, page))
+      (@frame_of(page) is not none and is_listed_as_moved(done.moved, page))
         or (Memory.transfer(from) returned false
           and @is_retired(from)
           and @is_lost(page) == (before.clean_copy(page) is none))
@@ -309,17 +350,154 @@ spec fn Layer.harms_only_unreadable(self, before: Layer, done: Actions) -> Bool 
 
 // There's a step for each page, and for each retired frame that was free.
 spec fn Layer.steps_in(self, done: Actions) -> Int {
-  pages_named(done) + done.retired.count(frame => @frames.is_free(frame))
+  pages_listed(done) + done.retired.count(frame => @frames.is_free(frame))
 }
 
-spec fn pages_named(done: Actions) -> Int {
-  done.moved.size + done.reloaded.size + done.waiting.size + done.lost.size
-}
-
+// There's nothing more that a rescue can do.
 spec fn Layer.is_settled(self) -> Bool {
   if any page: Page { @is_at_risk(page) } {
     not @frames.has_sound_spare()
   } else {
     @budget_left() == 0 or every frame: Frame { not @is_faulty(frame) }
   }
+}
+
+// What the private steps of a report or a rescue guarantee to each other
+
+// What any run of steps guarantees. Pages may leave their frames, and frames may be retired, but
+// nothing else changes, and `done` adds just that to `earlier`.
+spec fn Layer.empties_frames_as_listed(
+  self,
+  before: Layer,
+  done: Actions,
+  earlier: Actions,
+) -> Bool {
+  @keeps_owners_and_copies(before)
+    and identical(@history, before.history)
+    and identical(@latest, before.latest)
+    and @frames.has_same_health(before.frames)
+    and @lists_just_what_happened(before, done, earlier)
+    and done.moved.starts_with(earlier.moved)
+    and done.reloaded.starts_with(earlier.reloaded)
+    and if before.lists_owners(earlier.lost) { @lists_owners(done.lost) }
+}
+
+// Each faulty frame that's still in service has the same page in it, with or without a clean copy.
+spec fn Layer.leaves_faulty_frames_alone(self, before: Layer) -> Bool {
+  every frame: Frame {
+    if Int(frame) < @frames.count() and not @is_retired(frame) and not @frames.is_sound(frame) {
+      @frames.holder(frame) == before.frames.holder(frame) and @stake(frame) == before.stake(frame)
+    }
+  }
+}
+
+spec fn Layer.are_suspect(self, frames: [Frame]) -> Bool {
+  every frame in frames { Int(frame) < @frames.count() and not @frames.is_sound(frame) }
+}
+
+// The marked frames are faulty now, and nothing else has changed.
+spec fn Layer.has_marked(self, before: Layer, marked: [Frame], health: Health) -> Bool {
+  identical(@geometry, before.geometry)
+    and identical(@history, before.history)
+    and identical(@latest, before.latest)
+    and identical(@pages, before.pages)
+    and identical(@stored, before.stored)
+    and @frames.differs_only_at(before.frames, none)
+    and @frames.retired_count == before.frames.retired_count
+    and @frames.available() == before.frames.available()
+    and every frame: Frame {
+      @frames.is_sound(frame) == (before.frames.is_sound(frame) and not marked.has(frame))
+        and @frames.is_condemned(frame)
+          == (before.frames.is_condemned(frame) or (health is :bad_line and marked.has(frame)))
+    }
+}
+
+spec fn unreadable_frame(severity: Severity, reported: Frame) -> Frame? {
+  if severity is :uncorrectable { reported } else { none }
+}
+
+// The frame is retired, and its page is lost just if it had no clean copy.
+spec fn Layer.has_written_off(self, before: Layer, frame: Frame) -> Bool {
+  @is_retired(frame) and every page: Page {
+    if before.frame_of(page) == frame { @is_lost(page) == (before.clean_copy(page) is none) }
+  }
+}
+
+// Each retired frame's page was copied, unless the frame was reported or found to be unreadable.
+spec fn Layer.copies_what_it_can(
+  self,
+  before: Layer,
+  done: Actions,
+  earlier: Actions,
+  unreadable: Frame?,
+) -> Bool {
+  were_copied(done.moved, earlier.moved) and every page: Page {
+    if before.frame_of(page) is some(from) and @is_retired(from) {
+      is_listed_as_moved(done.moved, page)
+        or unreadable == from
+        or Memory.transfer(from) returned false
+    }
+  }
+}
+
+// While a sound frame is free, no endangered frame is retired before a more urgent one.
+spec fn Layer.retires_in_order(
+  self,
+  before: Layer,
+  endangered: [Frame],
+  reported: Frame,
+  unreadable: Frame?,
+) -> Bool {
+  if @frames.has_sound_spare() {
+    every kept in endangered {
+      every gone in endangered {
+        if not @is_retired(kept) and @is_retired(gone) and not before.is_retired(gone) {
+          unreadable == gone or before.goes_first(gone, kept, reported)
+        }
+      }
+    }
+  }
+}
+
+spec fn Layer.vacates_only(self, before: Layer, frame: Frame) -> Bool {
+  every other: Frame { other == frame or not @is_vacated(before, other) }
+}
+
+spec fn Layer.can_vacate(self, frame: Frame) -> Bool {
+  @is_faulty(frame)
+    and if @frames.is_free(frame) { @budget_left() > 0 } else { @frames.has_sound_spare() }
+}
+
+// The frame is empty, and is retired unless the budget is spent. It's listed as one step.
+spec fn Layer.has_vacated_and_listed(
+  self,
+  before: Layer,
+  frame: Frame,
+  done: Actions,
+  earlier: Actions,
+) -> Bool {
+  @is_vacated(before, frame)
+    and @frames.holder(frame) is none
+    and (@is_retired(frame) or @budget_left() == 0)
+    and pages_listed(done) == pages_listed(earlier) + Int(not before.frames.is_free(frame))
+    and done.retired == if @is_retired(frame) { earlier.retired + [frame] } else { earlier.retired }
+}
+
+spec fn Layer.is_next_to_rescue(self, frame: Frame) -> Bool {
+  @can_vacate(frame) and every other: Frame {
+    if @is_faulty(other) and other != frame { @is_rescued_before(frame, other) }
+  }
+}
+
+// The search hasn't gone past any frame that's still to be vacated.
+spec fn Layer.has_none_behind(self, search: Search) -> Bool {
+  (every n: Int {
+    if @urgent.has(n) { n >= search.urgent }
+  })
+    and (every n: Int {
+      if @frames.at_risk.has(n) { n >= search.at_risk }
+    })
+    and every n: Int {
+      if @frames.faulty.has(n) { n >= search.faulty }
+    }
 }

@@ -26,13 +26,15 @@ fn Layer.vacate(edit self, frame: Frame, edit done: Actions) {
   proved require @are_suspect([frame])
 
   claim if old @budget_left() > 0 {
-    @follows(old self, done, old done) and @keeps_stakes(old self) and @is_within_budget(old self)
+    @retires_emptied_frames(old self)
+      and @leaves_faulty_frames_alone(old self)
+      and @is_within_budget(old self)
   }
 
-  claim @adds_to(old self, done, old done) and @moves_to_sound_frames(old self)
+  claim @empties_frames_as_listed(old self, done, old done) and @moves_to_sound_frames(old self)
   claim @retired_only(old self, [frame]) and @vacates_only(old self, frame)
-  claim @keeps_room(old self) and @harms_only_unreadable(old self, done)
-  claim if (old self).can_vacate(frame) { @has_stepped(old self, frame, done, old done) }
+  claim @keeps_budget_and_room(old self) and @harms_only_unreadable(old self, done)
+  claim if (old self).can_vacate(frame) { @has_vacated_and_listed(old self, frame, done, old done) }
   claim @waits_only_for_store(old self)
   claim @is_dealt_with(frame) and @retired_count() >= old @retired_count()
   claim @copies_what_it_can(old self, done, old done, none)
@@ -66,17 +68,14 @@ fn Layer.vacate(edit self, frame: Frame, edit done: Actions) {
 fn Layer.write_off(edit self, frame: Frame, edit done: Actions) {
   proved require Int(frame) < @frames.count() and not @is_retired(frame)
 
-  claim @keeps(old self) and @lists_each_page_once(old self, done, old done)
-  claim @lists_pages(old self, done, old done)
-    and @lists_retired(old self, done.retired, old done.retired)
-  claim @follows(old self, done, old done)
+  claim @empties_frames_as_listed(old self, done, old done) and @retires_emptied_frames(old self)
   claim @has_written_off(old self, frame) and @retired_only(old self, [frame])
   claim @changes_only(old self, (old @frames).holder(frame))
   claim @retired_count() == old @retired_count() + 1 and done.moved == old done.moved
   claim done.retired == old done.retired + [frame]
-  claim pages_named(done) == pages_named(old done) + Int(not (old @frames).is_free(frame))
+  claim pages_listed(done) == pages_listed(old done) + Int(not (old @frames).is_free(frame))
   claim if (old @frames).has_sound_spare() {
-    @new_frames_are_sound(old self) and @keeps_stakes(old self)
+    @new_frames_are_sound(old self) and @leaves_faulty_frames_alone(old self)
   } else {
     not @frames.has_sound_spare()
   }
