@@ -5,8 +5,9 @@ import bitset { BitSet }
 import ./geometry { Frame }
 import ./memory { Page }
 
-// What the error reports have shown about a frame. It never improves.
-pub type Health = sound | bad_cell | bad_line
+// What the error reports have shown about a frame. It never improves. A frame that isn't sound is
+// faulty, whether it's been retired or is still in service.
+pub type Health = sound | bad_cell | on_condemned_line
 
 // A free frame knows its position in its list, so that it can be retired without a search.
 type Use = free(u32) | held(Page) | retired
@@ -15,47 +16,47 @@ data Entry { use: Use, health: Health }
 
 pub type Frames {
   entries: List<Entry>,
-  // The free frames are in these two. The suspect ones are those that the budget couldn't cover.
-  sound: List<Frame>,
-  suspect: List<Frame> = [],
+  // The free frames are in these two. The faulty ones are those that the budget couldn't cover.
+  sound_spares: List<Frame>,
+  faulty_spares: List<Frame> = [],
   pub readonly budget: Size,
   pub readonly retired_count: Size = 0,
   // The faulty frames that aren't retired, and those of them that hold a page.
-  pub readonly faulty: BitSet = BitSet(),
+  pub readonly faulty_in_service: BitSet = BitSet(),
   pub readonly at_risk: BitSet = BitSet(),
   pub readonly at_risk_count: Size = 0,
 }
   claim @budget <= @entries.size <= 1 << 32
   claim @retired_count == @entries.count(entry => entry.use is :retired)
 
-  claim @sound.size + @suspect.size == @entries.count(entry => entry.use is :free(_))
+  claim @sound_spares.size + @faulty_spares.size == @entries.count(entry => entry.use is :free(_))
 
   // The two lists have just the free frames, each where its entry says.
-  claim every i, frame in @sound {
+  claim every i, frame in @sound_spares {
     Int(frame) < @entries.size and is_listed(@entries[Int(frame)], i, true)
   }
-  claim every i, frame in @suspect {
+  claim every i, frame in @faulty_spares {
     Int(frame) < @entries.size and is_listed(@entries[Int(frame)], i, false)
   }
   claim every n, entry in @entries {
     if entry.use is :free(i) {
       if entry.health is :sound {
-        i < @sound.size and Int(@sound[i]) == n
+        i < @sound_spares.size and Int(@sound_spares[i]) == n
       } else {
-        i < @suspect.size and Int(@suspect[i]) == n
+        i < @faulty_spares.size and Int(@faulty_spares[i]) == n
       }
     }
   }
 
   claim every n: Int {
-    @faulty.has(n) == (0 <= n < @entries.size and @entries[n].is_faulty())
+    @faulty_in_service.has(n) == (0 <= n < @entries.size and @entries[n].is_faulty_in_service())
   }
   claim every n: Int {
     @at_risk.has(n) == (0 <= n < @entries.size and @entries[n].is_at_risk())
   }
   claim @at_risk_count == @entries.count(entry => entry.is_at_risk())
 
-spec fn Entry.is_faulty(self) -> Bool { @use is not :retired and @health is not :sound }
+spec fn Entry.is_faulty_in_service(self) -> Bool { @use is not :retired and @health is not :sound }
 spec fn Entry.is_at_risk(self) -> Bool { @use is :held(_) and @health is not :sound }
 
 spec fn is_listed(entry: Entry, position: Int, is_sound: Bool) -> Bool {
@@ -76,7 +77,9 @@ pub spec fn Frames.differs_only_at(self, before: Frames, changed: Frame?) -> Boo
 
 // Every frame is as it was, and the free ones will be handed out in the same order.
 pub spec fn Frames.is_same_as(self, before: Frames) -> Bool {
-  @entries == before.entries and @sound == before.sound and @suspect == before.suspect
+  @entries == before.entries
+    and @sound_spares == before.sound_spares
+    and @faulty_spares == before.faulty_spares
 }
 
 pub spec fn Frames.has_same_health(self, before: Frames) -> Bool {
@@ -89,8 +92,8 @@ pub spec fn Frames.is_sound(self, frame: Frame) -> Bool {
   Int(frame) < @count() and @health(frame) is :sound
 }
 
-pub spec fn Frames.is_condemned(self, frame: Frame) -> Bool {
-  Int(frame) < @count() and @health(frame) is :bad_line
+pub spec fn Frames.is_on_condemned_line(self, frame: Frame) -> Bool {
+  Int(frame) < @count() and @health(frame) is :on_condemned_line
 }
 
 pub spec fn Frames.has_sound_spare(self) -> Bool { @sound_spare() is not none }
@@ -110,7 +113,7 @@ pub fn Frames.new(count: Size, budget: Size) -> Frames {
   // The list is backward, so that the lowest frames are handed out first.
   Frames {
     entries: List.filled_by(count, i => Entry { use: :free(u32(count - 1 - i)), health: :sound }),
-    sound: List.filled_by(count, i => Frame(u32(count - 1 - i))),
+    sound_spares: List.filled_by(count, i => Frame(u32(count - 1 - i))),
     budget,
   }
 }
@@ -149,10 +152,10 @@ pub fn Frames.available(self) -> Int {
     every frame: Frame { not @is_free(frame) }
   }
 
-  @sound.size + @suspect.size - @budget_left()
+  @sound_spares.size + @faulty_spares.size - @budget_left()
 }
 
-// Gives a page a frame, which is a suspect one only if no other is free.
+// Gives a page a frame, which is a faulty one only if no other is free.
 pub fn Frames.allocate(edit self, page: Page) -> Frame? {
   claim (result is none) == ((old self).available() <= 0)
   claim if result is some(frame) { (old self).is_free(frame) and @holder(frame) == page }
@@ -162,8 +165,8 @@ pub fn Frames.allocate(edit self, page: Page) -> Frame? {
   claim @free_count() == old @free_count() - Int(result is not none)
 
   if @available() <= 0 { return none }
-  is_faulty = @sound.is_empty()
-  frame = @sound.pop() else @suspect.pop() else never
+  is_faulty = @sound_spares.is_empty()
+  frame = @sound_spares.pop() else @faulty_spares.pop() else never
   @entries[Int(frame)].use = :held(page)
   if is_faulty {
     @at_risk.add(Int(frame))
@@ -176,7 +179,7 @@ pub fn Frames.allocate(edit self, page: Page) -> Frame? {
 pub fn Frames.has_faulty_spare(self) -> Bool {
   claim result == any frame: Frame { @is_free(frame) and not @is_sound(frame) }
 
-  not @suspect.is_empty()
+  not @faulty_spares.is_empty()
 }
 
 // Returns the frame that `take_sound_spare` would take.
@@ -187,13 +190,13 @@ pub fn Frames.sound_spare(self) -> Frame? {
     every frame: Frame { not (@is_free(frame) and @is_sound(frame)) }
   }
 
-  @sound.last()
+  @sound_spares.last()
 }
 
 // Gives a page a sound frame, even one that's held back. The caller then retires or releases the
 // page's old one.
 pub fn Frames.take_sound_spare(edit self, page: Page) {
-  require not @sound.is_empty()
+  require not @sound_spares.is_empty()
 
   claim (old self).sound_spare() is some(frame)
     and (old self).is_free(frame)
@@ -203,7 +206,7 @@ pub fn Frames.take_sound_spare(edit self, page: Page) {
   claim @has_same_health(old self)
   claim @free_count() == old @free_count() - 1
 
-  frame = @sound.pop() else never
+  frame = @sound_spares.pop() else never
   @entries[Int(frame)].use = :held(page)
 }
 
@@ -216,7 +219,7 @@ pub fn Frames.release(edit self, frame: Frame) {
 
   if @at_risk.remove(Int(frame)) { @at_risk_count -= 1 }
   edit entry = @entries[Int(frame)]
-  edit list = if entry.health is :sound { @sound } else { @suspect }
+  edit list = if entry.health is :sound { @sound_spares } else { @faulty_spares }
   entry.use = :free(u32(list.size))
   list.push(frame)
 }
@@ -237,12 +240,12 @@ pub fn Frames.mark(edit self, frame: Frame, health: Health) {
   if Int(health) <= Int(was) { return }
 
   @entries[Int(frame)].health = health
-  if use is not :retired { @faulty.add(Int(frame)) }
+  if use is not :retired { @faulty_in_service.add(Int(frame)) }
   if use is :held(_) and @at_risk.add(Int(frame)) { @at_risk_count += 1 }
   if was is :sound and use is :free(position) {
-    unlist(edit @sound, edit @entries, position)
-    @entries[Int(frame)].use = :free(u32(@suspect.size))
-    @suspect.push(frame)
+    unlist(edit @sound_spares, edit @entries, position)
+    @entries[Int(frame)].use = :free(u32(@faulty_spares.size))
+    @faulty_spares.push(frame)
   }
 }
 
@@ -257,12 +260,12 @@ pub fn Frames.retire(edit self, frame: Frame) {
 
   Entry { use, health } = @entries[Int(frame)]
   if use is :free(position) {
-    edit list = if health is :sound { @sound } else { @suspect }
+    edit list = if health is :sound { @sound_spares } else { @faulty_spares }
     unlist(edit list, edit @entries, position)
   }
 
   if @at_risk.remove(Int(frame)) { @at_risk_count -= 1 }
-  @faulty.remove(Int(frame))
+  @faulty_in_service.remove(Int(frame))
   @entries[Int(frame)].use = :retired
   @retired_count += 1
 }

@@ -6,9 +6,9 @@ test "as many frames are held back as the budget has left" {
   expect frames.allocate(7) == Frame(2) and frames.allocate(9) is none
 }
 
-test "a suspect frame is handed out last, and a retired one never" {
+test "a faulty frame is handed out last, and a retired one never" {
   var frames = Frames(3, 0)
-  frames.mark(0, :bad_line)
+  frames.mark(0, :on_condemned_line)
   frames.retire(1)
   expect frames.allocate(7) == Frame(2) and frames.allocate(8) == Frame(0)
   expect frames.allocate(9) is none
@@ -49,7 +49,8 @@ test "it agrees with a plain record of each frame" (budget: Few, steps: List<Ste
       frame = Frame(u32(n))
       expect frames.is_retired(frame) == retired.has(frame)
         and frames.holder(frame) == held.get(frame)
-      expect frames.faulty.has(n) == (frames.health(frame) != :sound and not retired.has(frame))
+      expect frames.faulty_in_service.has(n)
+        == (frames.health(frame) != :sound and not retired.has(frame))
       expect frames.health(frame) == (Health.all.last_where(h => marks.has((frame, h))) else :sound)
     }
   }

@@ -49,7 +49,7 @@ pub spec fn History.cell(self, i: Int) -> Cell {
 }
 
 pub fn History.new(thresholds: Thresholds) -> History {
-  claim result.size == 0 and result.follows(thresholds)
+  claim result.size == 0 and result.has_thresholds(thresholds)
   claim every line: Line { not result.is_condemned(line) }
 
   History { thresholds }
@@ -167,7 +167,9 @@ fn put_first<T: Plain>(edit items: [T], slot: Size, item: T) {
 
 // The claims above are written in terms of these definitions, which are never compiled.
 
-pub spec fn History.follows(self, thresholds: Thresholds) -> Bool { @thresholds == thresholds }
+pub spec fn History.has_thresholds(self, thresholds: Thresholds) -> Bool {
+  @thresholds == thresholds
+}
 
 pub spec fn History.is_condemned(self, line: Line) -> Bool { @condemned.has(line) }
 

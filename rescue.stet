@@ -139,7 +139,7 @@ fn Layer.next_to_rescue(self, edit search: Search) -> Frame {
 
   n = next_in(@urgent, edit search.urgent)
     else next_in(@frames.at_risk, edit search.at_risk)
-    else next_in(@frames.faulty, edit search.faulty)
+    else next_in(@frames.faulty_in_service, edit search.faulty)
     else never
   Frame(u32(n))
 }

@@ -121,7 +121,7 @@ pub type Layer {
   claim every cell: Cell {
     every frame: Frame {
       if @history.is_on_condemned_line(cell) and @geometry.holds(frame, cell) {
-        @frames.is_condemned(frame)
+        @frames.is_on_condemned_line(frame)
       }
     }
   }
@@ -185,7 +185,7 @@ pub fn Layer.new(
 
   claim if succeeds {
     result.history.size == 0
-      and result.history.follows(thresholds)
+      and result.history.has_thresholds(thresholds)
       and every line: Line { not result.history.is_condemned(line) }
   }
 

@@ -287,14 +287,14 @@ spec fn Layer.is_rescued_before(self, frame: Frame, other: Frame) -> Bool {
   }
 }
 
-spec fn Layer.is_faulty(self, frame: Frame) -> Bool {
+spec fn Layer.is_faulty_in_service(self, frame: Frame) -> Bool {
   Int(frame) < @frames.count() and not @frames.is_sound(frame) and not @is_retired(frame)
 }
 
 // Whether a faulty frame has been emptied or retired.
 spec fn Layer.is_vacated(self, before: Layer, frame: Frame) -> Bool {
   Int(frame) < @frames.count()
-    and before.is_faulty(frame)
+    and before.is_faulty_in_service(frame)
     and (@is_retired(frame) or @frames.holder(frame) != before.frames.holder(frame))
 }
 
@@ -302,7 +302,9 @@ spec fn Layer.is_vacated(self, before: Layer, frame: Frame) -> Bool {
 spec fn Layer.rescues_in_order(self, before: Layer) -> Bool {
   every gone: Frame {
     every kept: Frame {
-      if @is_vacated(before, gone) and before.is_faulty(kept) and not @is_vacated(before, kept) {
+      if @is_vacated(before, gone)
+          and before.is_faulty_in_service(kept)
+          and not @is_vacated(before, kept) {
         before.is_rescued_before(gone, kept)
       }
     }
@@ -358,7 +360,7 @@ spec fn Layer.is_settled(self) -> Bool {
   if any page: Page { @is_at_risk(page) } {
     not @frames.has_sound_spare()
   } else {
-    @budget_left() == 0 or every frame: Frame { not @is_faulty(frame) }
+    @budget_left() == 0 or every frame: Frame { not @is_faulty_in_service(frame) }
   }
 }
 
@@ -391,7 +393,7 @@ spec fn Layer.leaves_faulty_frames_alone(self, before: Layer) -> Bool {
   }
 }
 
-spec fn Layer.are_suspect(self, frames: [Frame]) -> Bool {
+spec fn Layer.are_faulty(self, frames: [Frame]) -> Bool {
   every frame in frames { Int(frame) < @frames.count() and not @frames.is_sound(frame) }
 }
 
@@ -407,8 +409,9 @@ spec fn Layer.has_marked(self, before: Layer, marked: [Frame], health: Health) -
     and @frames.available() == before.frames.available()
     and every frame: Frame {
       @frames.is_sound(frame) == (before.frames.is_sound(frame) and not marked.has(frame))
-        and @frames.is_condemned(frame)
-          == (before.frames.is_condemned(frame) or (health is :bad_line and marked.has(frame)))
+        and @frames.is_on_condemned_line(frame)
+          == (before.frames.is_on_condemned_line(frame)
+            or (health is :on_condemned_line and marked.has(frame)))
     }
 }
 
@@ -464,7 +467,7 @@ spec fn Layer.vacates_only(self, before: Layer, frame: Frame) -> Bool {
 }
 
 spec fn Layer.can_vacate(self, frame: Frame) -> Bool {
-  @is_faulty(frame)
+  @is_faulty_in_service(frame)
     and if @frames.is_free(frame) { @budget_left() > 0 } else { @frames.has_sound_spare() }
 }
 
@@ -485,7 +488,7 @@ spec fn Layer.has_vacated_and_listed(
 
 spec fn Layer.is_next_to_rescue(self, frame: Frame) -> Bool {
   @can_vacate(frame) and every other: Frame {
-    if @is_faulty(other) and other != frame { @is_rescued_before(frame, other) }
+    if @is_faulty_in_service(other) and other != frame { @is_rescued_before(frame, other) }
   }
 }
 
@@ -498,6 +501,6 @@ spec fn Layer.has_none_behind(self, search: Search) -> Bool {
       if @frames.at_risk.has(n) { n >= search.at_risk }
     })
     and every n: Int {
-      if @frames.faulty.has(n) { n >= search.faulty }
+      if @frames.faulty_in_service.has(n) { n >= search.faulty }
     }
 }

@@ -23,7 +23,7 @@ fn Layer.stake(self, frame: Frame) -> Stake {
 // Moves a frame's page, and retires the frame or frees it if the budget is spent. It does nothing
 // if the page has no sound frame to go to.
 fn Layer.vacate(edit self, frame: Frame, edit done: Actions) {
-  proved require @are_suspect([frame])
+  proved require @are_faulty([frame])
 
   claim if old @budget_left() > 0 {
     @retires_emptied_frames(old self)
