@@ -56,7 +56,7 @@ fn Layer.page_at_risk(self, frame: Frame) -> PageAtRisk {
   claim result.frame == frame and @is_at_risk(result.page) and @is_described_by(result)
 
   page = @frames.holder(frame) else never
-  var owners = @pages[Int(page)].owners.list()
+  var owners = @pages.owners(page).list()
   owners.sort()
   PageAtRisk { page, frame, owners, has_clean_copy: @stake(frame) is :clean_page }
 }
@@ -137,7 +137,7 @@ fn Layer.next_to_rescue(self, edit search: Search) -> Frame {
 
   claim @is_next_to_rescue(result) and @has_none_behind(search)
 
-  n = next_in(@urgent, edit search.urgent)
+  n = next_in(@pages.urgent, edit search.urgent)
     else next_in(@frames.at_risk, edit search.at_risk)
     else next_in(@frames.faulty_in_service, edit search.faulty)
     else never

@@ -28,6 +28,7 @@ import ./history { History }
 import ./memory { Memory, Page, Report, Severity }
 import ./outcome { Actions, Loss, Move, Outcome, Rescue }
 import ./owners { Owners }
+import ./pages { PageTable, Place }
 
 pub type Window = history.Window
 
@@ -36,15 +37,8 @@ pub type Threshold = history.Threshold
 pub type Task = owners.Task
 pub type Thresholds = history.Thresholds
 
-// Where a page's contents can be had from, other than its frame.
-pub type Source = zeros | stored
+pub type Source = pages.Source
 pub type Access = read | write
-
-// The Source is the page's clean copy. A page that's in a frame has one until it's touched for
-// writing, and one that's waiting has nothing else.
-type Place = unmapped | in_frame(Frame, Source?) | waiting(Source) | lost
-
-data Entry { place: Place = :unmapped, owners: Owners = Owners() }
 
 // Otherwise a frame could change without the proofs knowing.
 claim never uses Memory except [Contents.clear, Contents.transfer, Contents.load, Contents.save]
@@ -53,29 +47,23 @@ pub type Layer {
   geometry: Geometry,
   history: History,
   frames: Frames,
-  pages: List<Entry>,
-  waiting_count: Size = 0,
-  // The faulty frames whose pages have no clean copy, so that a rescue needn't search for them.
-  urgent: BitSet = BitSet(),
-  // The pages whose copy in the store is their own, and not that of an earlier page with the same
-  // number. A field in Entry would make the page table a fifth larger.
-  stored: BitSet = BitSet(),
+  pages: PageTable,
   contents: Contents = Contents(),
   // What each page was mapped or restarted with, or was last written with.
   latest: ProofOnly<SpecMap<Page, Data>> = proof_only(SpecMap()),
 }
-  claim @frames.count() == @geometry.frame_count() and @pages.size <= 1 << 32
+  claim @frames.count() == @geometry.frame_count() and @pages.count() <= 1 << 32
 
   // A page and its frame point to each other. So no two pages have one frame, and none has a
   // retired one.
-  claim every n, entry in @pages {
+  claim every n, entry in @pages.entries {
     if entry.place is :in_frame(frame, _) {
       Int(frame) < @frames.count() and @frames.holder(frame) == Page(u32(n))
     }
   }
   claim every frame: Frame {
     if Int(frame) < @frames.count() and @frames.holder(frame) is some(page) {
-      Int(page) < @pages.size and @pages[Int(page)].place is :in_frame(own, _) and own == frame
+      Int(page) < @pages.count() and @pages.place(page) is :in_frame(own, _) and own == frame
     }
   }
 
@@ -89,7 +77,7 @@ pub type Layer {
   claim every method except [map, restart, touch] { identical(@latest, old @latest) }
 
   // So a page that's mapped again doesn't come with earlier owners, or with what they saved.
-  claim every entry in @pages {
+  claim every entry in @pages.entries {
     if entry.place is :unmapped { entry.owners.is_empty() }
   }
   claim every page: Page {
@@ -108,13 +96,11 @@ pub type Layer {
     }
   }
 
-  claim @waiting_count == @pages.count(entry => entry.place is :waiting(_))
-
   claim every n: Int {
-    if @urgent.has(n) { 0 <= n < @frames.count() }
+    if @pages.urgent.has(n) { 0 <= n < @frames.count() }
   }
   claim every frame: Frame {
-    @urgent.has(Int(frame)) == (not @frames.is_sound(frame) and @holds_only_copy(frame))
+    @pages.urgent.has(Int(frame)) == (not @frames.is_sound(frame) and @holds_only_copy(frame))
   }
 
   // So no error on a condemned line reaches the history.
@@ -128,7 +114,7 @@ pub type Layer {
 
   // There's a free frame for each one that the budget may yet retire. Until it's spent, there's
   // also one for each page that's waiting.
-  claim @frames.available() >= if @frames.budget_left() > 0 { @waiting_count } else { 0 }
+  claim @frames.available() >= if @frames.budget_left() > 0 { @pages.waiting_count } else { 0 }
 
   claim every method except [raise_budget] { @frames.budget == old @frames.budget }
 
@@ -136,7 +122,7 @@ pub type Layer {
   claim every pub method except [report] {
     identical(@geometry, old @geometry)
       and identical(@history, old @history)
-      and @pages.size == old @pages.size
+      and @pages.count() == old @pages.count()
   }
   claim every pub method except [report, avoid] { @frames.has_same_health(old @frames) }
 
@@ -196,7 +182,7 @@ pub fn Layer.new(
   }
 
   claim if succeeds {
-    result.pages.size == (page_count else geometry.frame_count())
+    result.pages.count() == (page_count else geometry.frame_count())
       and every page: Page { not result.is_mapped(page) }
   }
 
@@ -209,15 +195,15 @@ pub fn Layer.new(
     geometry,
     history: History(thresholds),
     frames: Frames(frame_count, budget),
-    pages: List.filled(size, Entry {}),
+    pages: PageTable(size),
   }
 }
 
 // How many more pages can be mapped. Pages that are waiting to be reloaded come before new ones.
 pub fn Layer.available_frames(self) -> Int {
-  claim result == max(@frames.free_count() - @budget_left() - @waiting_count, 0)
+  claim result == max(@frames.free_count() - @budget_left() - @pages.waiting_count, 0)
 
-  max(@frames.available() - @waiting_count, 0)
+  max(@frames.available() - @pages.waiting_count, 0)
 }
 
 pub fn Layer.budget_left(self) -> Size {
@@ -258,9 +244,9 @@ pub fn Layer.is_retired(self, frame: Frame) -> Bool {
 }
 
 pub fn Layer.frame_of(self, page: Page) -> Frame? {
-  if (try @pages.get(Int(page))).place is :in_frame(frame, _) { frame } else { none }
+  if (try @pages.entries.get(Int(page))).place is :in_frame(frame, _) { frame } else { none }
 }
 
 pub fn Layer.owns(self, task: Task, page: Page) -> Bool {
-  Int(page) < @pages.size and @pages[Int(page)].owners.has(task)
+  Int(page) < @pages.count() and @pages.owners(page).has(task)
 }

@@ -6,7 +6,7 @@ part of retire
 // One page
 
 spec fn Layer.place(self, page: Page) -> Place {
-  if Int(page) < @pages.size { @pages[Int(page)].place } else { :unmapped }
+  if Int(page) < @pages.count() { @pages.entries[Int(page)].place } else { :unmapped }
 }
 
 pub spec fn Layer.is_mapped(self, page: Page) -> Bool { @place(page) is not :unmapped }
@@ -20,7 +20,7 @@ pub spec fn Layer.is_at_risk(self, page: Page) -> Bool {
 }
 
 spec fn Layer.is_cut_off(self, task: Task, page: Page) -> Bool {
-  Int(page) < @pages.size and @pages[Int(page)].owners.is_cut_off(task)
+  Int(page) < @pages.count() and @pages.entries[Int(page)].owners.is_cut_off(task)
 }
 
 pub spec fn Layer.is_lost_to(self, task: Task, page: Page) -> Bool {
@@ -39,7 +39,7 @@ pub spec fn Layer.clean_copy(self, page: Page) -> Source? {
   }
 }
 
-pub spec fn Layer.has_stored_copy(self, page: Page) -> Bool { @stored.has(Int(page)) }
+pub spec fn Layer.has_stored_copy(self, page: Page) -> Bool { @pages.stored.has(Int(page)) }
 
 spec fn Layer.holds_only_copy(self, frame: Frame) -> Bool {
   Int(frame) < @frames.count() and @frames.holder(frame) is some(page) and @clean_copy(page) is none
@@ -57,9 +57,11 @@ spec fn Layer.was_refused_by_store(self, page: Page) -> Bool {
 
 // The page has the same frame, copies and owners.
 spec fn Layer.is_unchanged(self, before: Layer, page: Page) -> Bool {
-  @pages.size == before.pages.size
+  @pages.count() == before.pages.count()
     and @has_stored_copy(page) == before.has_stored_copy(page)
-    and if Int(page) < @pages.size { identical(@pages[Int(page)], before.pages[Int(page)]) }
+    and if Int(page) < @pages.count() {
+      identical(@pages.entries[Int(page)], before.pages.entries[Int(page)])
+    }
 }
 
 spec fn Layer.changes_only(self, before: Layer, changed: Page?) -> Bool {
@@ -91,13 +93,13 @@ spec fn Layer.is_given_up(self, before: Layer, task: Task, page: Page) -> Bool {
 spec fn Layer.keeps_owners_and_copies(self, before: Layer) -> Bool {
   identical(@geometry, before.geometry)
     and @frames.budget == before.frames.budget
-    and @pages.size == before.pages.size
+    and @pages.count() == before.pages.count()
     and (every frame: Frame {
       if before.is_retired(frame) { @is_retired(frame) }
     })
     and every page: Page {
-      if Int(page) < @pages.size {
-        identical(@pages[Int(page)].owners, before.pages[Int(page)].owners)
+      if Int(page) < @pages.count() {
+        identical(@pages.entries[Int(page)].owners, before.pages.entries[Int(page)].owners)
           and @clean_copy(page) == before.clean_copy(page)
           and @has_stored_copy(page) == before.has_stored_copy(page)
           and (@is_unchanged(before, page)
@@ -402,8 +404,8 @@ spec fn Layer.has_marked(self, before: Layer, marked: [Frame], health: Health) -
   identical(@geometry, before.geometry)
     and identical(@history, before.history)
     and identical(@latest, before.latest)
-    and identical(@pages, before.pages)
-    and identical(@stored, before.stored)
+    and identical(@pages.entries, before.pages.entries)
+    and identical(@pages.stored, before.pages.stored)
     and @frames.differs_only_at(before.frames, none)
     and @frames.retired_count == before.frames.retired_count
     and @frames.available() == before.frames.available()
@@ -495,7 +497,7 @@ spec fn Layer.is_next_to_rescue(self, frame: Frame) -> Bool {
 // The search hasn't gone past any frame that's still to be vacated.
 spec fn Layer.has_none_behind(self, search: Search) -> Bool {
   (every n: Int {
-    if @urgent.has(n) { n >= search.urgent }
+    if @pages.urgent.has(n) { n >= search.urgent }
   })
     and (every n: Int {
       if @frames.at_risk.has(n) { n >= search.at_risk }

@@ -17,7 +17,7 @@ fn Layer.stake(self, frame: Frame) -> Stake {
   claim if @frames.is_free(frame) { result == :nothing }
 
   page = @frames.holder(frame) else return :nothing
-  if @pages[Int(page)].place is :in_frame(_, some(_)) { :clean_page } else { :only_copy }
+  if @pages.place(page) is :in_frame(_, some(_)) { :clean_page } else { :only_copy }
 }
 
 // Moves a frame's page, and retires the frame or frees it if the budget is spent. It does nothing
@@ -50,10 +50,9 @@ fn Layer.vacate(edit self, frame: Frame, edit done: Actions) {
       return
     }
 
-    :in_frame(_, clean_copy) = @pages[Int(page)].place else never
+    :in_frame(_, clean_copy) = @pages.place(page) else never
     @frames.take_sound_spare(page)
-    @pages[Int(page)].place = :in_frame(to, clean_copy)
-    @urgent.remove(Int(frame))
+    @pages.set_place(page, :in_frame(to, clean_copy), @frames.at_risk)
     if @frames.budget_left() == 0 { @frames.release(frame) }
     done.moved.push(Move { page, from: frame, to })
   }
@@ -83,20 +82,17 @@ fn Layer.write_off(edit self, frame: Frame, edit done: Actions) {
   claim @waits_only_for_store(old self) or (old @frames).free_count() == 0
 
   holder = @frames.holder(frame)
-  @urgent.remove(Int(frame))
   @frames.retire(frame)
   done.retired.push(frame)
 
   page = holder else return
-  edit entry = @pages[Int(page)]
-  :in_frame(_, some(source)) = entry.place else {
-    entry.place = :lost
-    done.lost.push(Loss { page, owners: entry.owners.list() })
+  :in_frame(_, some(source)) = @pages.place(page) else {
+    @pages.set_place(page, :lost, @frames.at_risk)
+    done.lost.push(Loss { page, owners: @pages.owners(page).list() })
     return
   }
 
-  entry.place = :waiting(source)
-  @waiting_count += 1
+  @pages.set_place(page, :waiting(source), @frames.at_risk)
   to = @load(page, source) catch _ {
     done.waiting.push(page)
     return

@@ -125,7 +125,7 @@ proof fn search_stays_valid(a: Layer, b: Layer, search: Search) {
   }
 
   prove every n: Int {
-    if b.urgent.has(n) { a.urgent.has(n) }
+    if b.pages.urgent.has(n) { a.pages.urgent.has(n) }
   }
 }
 
