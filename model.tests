@@ -533,8 +533,8 @@ pub fn Run.rescue(edit self, limit: Int) {
   }
 
   for move in rescue.moved + rescue.reloaded { expect not @faulty.has(move.to) }
-  expect rescue.harmed() == @harmed_by(rescue.actions())
-  @follow_actions(rescue.actions())
+  expect rescue.harmed() == @harmed_by(rescue)
+  @follow_actions(rescue)
   @settle()
   expect rescue.still_at_risk == @pages_at_risk().size and @machine.dram.next_report() is none
 }

@@ -70,30 +70,28 @@ pub fn Layer.rescue(edit self, limit: Int) -> Rescue fails NegativeLimit uses Me
   claim @keeps_budget_and_room(old self) and @waits_only_for_store(old self)
   claim @rescues_in_order(old self) and @retires_what_it_can(old self)
   claim @keeps_budget_for_pages(old self)
-  claim if succeeds { @harms_only_unreadable(old self, result.actions()) }
+  claim if succeeds { @harms_only_unreadable(old self, result) }
 
   // The result names all that happened, each thing once, and nothing else.
-  claim if succeeds {
-    @lists_just_what_happened(old self, result.actions(), Actions {})
-  }
+  claim if succeeds { @lists_just_what_happened(old self, result, no_actions()) }
 
   claim if succeeds { @lists_owners(result.lost) and were_copied(result.moved, []) }
   claim if succeeds { result.still_at_risk == @frames.at_risk_count }
 
   // It only stops short of its limit if there's nothing more that it can do.
   claim if succeeds {
-    steps = (old self).steps_in(result.actions())
+    steps = (old self).steps_in(result)
     steps == limit or (steps < limit and @is_settled())
   }
 
   if limit < 0 { fail NegativeLimit { limit } }
 
-  var done = Actions {}, search = Search {}
+  var done = no_actions(), search = Search {}
   for step in 0..limit {
     invariant if step == 0 { identical(self, old self) }
 
     // The claims above hold after each step. The prover can find these, but they explain its proof.
-    invariant @empties_frames_as_listed(old self, done, Actions {})
+    invariant @empties_frames_as_listed(old self, done, no_actions())
       and @moves_to_sound_frames(old self)
     invariant @keeps_budget_and_room(old self) and @waits_only_for_store(old self)
     invariant @rescues_in_order(old self) and @retires_what_it_can(old self)
@@ -108,7 +106,7 @@ pub fn Layer.rescue(edit self, limit: Int) -> Rescue fails NegativeLimit uses Me
     @vacate(frame, edit done)
     proof {
       sound_moves_add_up(old self, between, self)
-      actions_add_up(old self, between, self, Actions {}, so_far, done)
+      actions_add_up(old self, between, self, no_actions(), so_far, done)
       rescue_steps_add_up(old self, between, self, frame)
       search_stays_valid(between, self, search)
     }
@@ -116,8 +114,8 @@ pub fn Layer.rescue(edit self, limit: Int) -> Rescue fails NegativeLimit uses Me
 
   proof pages_come_first(old self, self)
 
-  Actions { retired, moved, reloaded, waiting, lost } = take done
-  Rescue { retired, moved, reloaded, waiting, lost, still_at_risk: @at_risk_count() }
+  done.still_at_risk = @at_risk_count()
+  done
 }
 
 // While a page is at risk, the budget is kept for its frame.

@@ -26,7 +26,7 @@ import ./frames { Frames, Health }
 import ./geometry { Cell, Frame, Geometry, Line }
 import ./history { History }
 import ./memory { Memory, Page, Report, Severity }
-import ./outcome { Actions, Loss, Move, Outcome, Rescue }
+import ./outcome { Actions, Loss, Move, Outcome, Rescue, no_actions }
 import ./owners { Owners }
 import ./pages { PageTable, Place }
 
