@@ -24,7 +24,7 @@ import bitset { BitSet }
 import ./contents { Contents, Data }
 import ./frames { Frames, Health }
 import ./geometry { Cell, Frame, Geometry, Line }
-import ./history { History }
+import ./history { Diagnosis, History }
 import ./memory { Memory, Page, Report, Severity }
 import ./outcome { Actions, Loss, Move, Outcome, Rescue, no_actions }
 import ./owners { Owners }

@@ -243,11 +243,133 @@ spec fn pages_listed(done: Actions) -> Int {
 
 // Reports
 
-// Whether a frame holds the bad cell, or part of the failing line, that an outcome found.
-spec fn Layer.is_endangered(self, frame: Frame, outcome: Outcome) -> Bool {
-  match outcome.diagnosis {
+// The history decides, unless the frame is on a line that was condemned earlier. It then counts
+// just this report's line as newly condemned.
+spec fn Layer.diagnoses_by_history(
+  self,
+  before: Layer,
+  reported: Frame,
+  at: Duration,
+  outcome: Outcome,
+) -> Bool {
+  (every line: Line {
+    @history.is_condemned(line)
+      == (before.history.is_condemned(line) or outcome.diagnosis == :line(line))
+  })
+    and if before.frames.is_on_condemned_line(reported) {
+      outcome.diagnosis is :known_line and identical(@history, before.history)
+    } else {
+      outcome.diagnosis == before.history.diagnosis(outcome.cell, at)
+        and @history.has_recorded(before.history, outcome.cell, at)
+    }
+}
+
+// A line is only condemned if a different cell on it was reported earlier, and neither cell is on a
+// line that's already condemned.
+spec fn Layer.has_evidence_for(self, outcome: Outcome) -> Bool {
+  if outcome.diagnosis is :line(line) {
+    @history.has_other_evidence(line, outcome.cell)
+      and not @history.is_on_condemned_line(outcome.cell)
+  }
+}
+
+// Frames only stop being sound by being endangered, so the layer can't run out of them otherwise.
+spec fn Layer.marks_just_endangered(self, before: Layer, outcome: Outcome) -> Bool {
+  every frame: Frame {
+    @frames.is_sound(frame)
+        == (before.frames.is_sound(frame)
+          and not @is_endangered(frame, outcome.cell, outcome.diagnosis))
+      and @frames.is_on_condemned_line(frame)
+        == (before.frames.is_on_condemned_line(frame)
+          or (outcome.diagnosis is :line(_)
+            and @is_endangered(frame, outcome.cell, outcome.diagnosis)))
+  }
+}
+
+// A frame is only retired if it's endangered, or if it's the one with an uncorrectable error. So
+// unless a line is condemned, none is retired but the one that had the error.
+spec fn Layer.retires_only_endangered(
+  self,
+  before: Layer,
+  reported: Frame,
+  outcome: Outcome,
+) -> Bool {
+  (every frame in outcome.retired {
+    @is_endangered(frame, outcome.cell, outcome.diagnosis)
+      or @is_reported_unreadable(frame, outcome)
+  }) and if outcome.diagnosis is not :line(_) { @retired_only(before, [reported]) }
+}
+
+// Every endangered frame is retired, unless the budget is spent or its page has nowhere to go.
+spec fn Layer.deals_with_all_endangered(self, outcome: Outcome) -> Bool {
+  every frame: Frame {
+    if @is_endangered(frame, outcome.cell, outcome.diagnosis) { @is_dealt_with(frame) }
+  }
+}
+
+// Apart from an unreadable frame, which always goes, a short budget is spent in order of urgency.
+spec fn Layer.spends_budget_by_urgency(
+  self,
+  before: Layer,
+  reported: Frame,
+  outcome: Outcome,
+) -> Bool {
+  if @frames.has_sound_spare() {
+    every kept: Frame {
+      if @is_endangered(kept, outcome.cell, outcome.diagnosis) and not @is_retired(kept) {
+        every gone in outcome.retired {
+          @is_reported_unreadable(gone, outcome) or before.goes_first(gone, kept, reported)
+        }
+      }
+    }
+  }
+}
+
+// No page stays at risk, with somewhere to go, because the budget was spent on an empty frame.
+spec fn Layer.spends_budget_on_pages_first(self, before: Layer, outcome: Outcome) -> Bool {
+  if @frames.has_sound_spare() and not outcome.at_risk.is_empty() {
+    every gone in outcome.retired {
+      not before.frames.is_free(gone) or @is_reported_unreadable(gone, outcome)
+    }
+  }
+}
+
+// The frame is retired, and its page is lost just if it had no clean copy.
+spec fn Layer.has_written_off(self, before: Layer, frame: Frame) -> Bool {
+  @is_retired(frame) and every page: Page {
+    if before.frame_of(page) == frame { @is_lost(page) == (before.clean_copy(page) is none) }
+  }
+}
+
+// A page that leaves its frame is moved intact to a sound one, unless the memory said that the
+// frame is unreadable. So nothing else can lose it, or harm its owners.
+spec fn Layer.moves_readable_pages_intact(self, before: Layer, outcome: Outcome) -> Bool {
+  were_copied(outcome.moved, [])
+    and (every move in outcome.moved {
+      not @is_reported_unreadable(move.from, outcome) and @frames.is_sound(move.to)
+    })
+    and every page: Page {
+      if before.frame_of(page) is some(from) and @is_retired(from) {
+        is_listed_as_moved(outcome.moved, page)
+          or @is_reported_unreadable(from, outcome)
+          or Memory.transfer(from) returned false
+      }
+    }
+}
+
+// The pages that are left in endangered frames are the ones that are listed as at risk.
+spec fn Layer.lists_pages_left_at_risk(self, outcome: Outcome) -> Bool {
+  every page: Page {
+    outcome.at_risk.has(page)
+      == (@frame_of(page) is some(own) and @is_endangered(own, outcome.cell, outcome.diagnosis))
+  }
+}
+
+// Whether a frame holds the bad cell, or part of the failing line, that a report found.
+spec fn Layer.is_endangered(self, frame: Frame, cell: Cell, diagnosis: Diagnosis) -> Bool {
+  match diagnosis {
     :isolated | :known_line => false
-    :cell => @geometry.holds(frame, outcome.cell)
+    :cell => @geometry.holds(frame, cell)
     :line(line) => @geometry.crosses(line, frame)
   }
 }
@@ -419,13 +541,6 @@ spec fn Layer.has_marked(self, before: Layer, marked: [Frame], health: Health) -
 
 spec fn unreadable_frame(severity: Severity, reported: Frame) -> Frame? {
   if severity is :uncorrectable { reported } else { none }
-}
-
-// The frame is retired, and its page is lost just if it had no clean copy.
-spec fn Layer.has_written_off(self, before: Layer, frame: Frame) -> Bool {
-  @is_retired(frame) and every page: Page {
-    if before.frame_of(page) == frame { @is_lost(page) == (before.clean_copy(page) is none) }
-  }
 }
 
 // Each retired frame's page was copied, unless the frame was reported or found to be unreadable.

@@ -69,6 +69,50 @@ proof fn actions_add_up(
   prove c.lists_each_page_once(a, third, first)
 }
 
+// `marked` is the layer between the diagnosis and the response, which is where the order is chosen.
+proof fn response_is_by_urgency(
+  before: Layer,
+  marked: Layer,
+  after: Layer,
+  reported: Frame,
+  endangered: [Frame],
+  outcome: Outcome,
+) {
+  spec unreadable = unreadable_frame(outcome.severity, reported)
+
+  require marked.frames.differs_only_at(before.frames, none),
+    identical(marked.pages.entries, before.pages.entries)
+  require after.frames.count() == before.frames.count(),
+    after.geometry.holds(reported, outcome.cell)
+  require marked.are_faulty(endangered), endangered.is_empty() or endangered.has(reported)
+  require every frame: Frame {
+    endangered.has(frame) == after.is_endangered(frame, outcome.cell, outcome.diagnosis)
+  }
+
+  require every gone in outcome.retired { endangered.has(gone) or unreadable == gone }
+  require after.lists_retired(marked, outcome.retired, []), after.lists_pages_left_at_risk(outcome)
+  require after.retires_in_order(marked, endangered, reported, unreadable)
+  require if after.frames.has_sound_spare() { after.leaves_faulty_frames_alone(marked) }
+  require after.are_faulty(endangered)
+
+  claim after.spends_budget_by_urgency(before, reported, outcome)
+  claim after.spends_budget_on_pages_first(before, outcome)
+
+  prove every frame: Frame {
+    after.is_reported_unreadable(frame, outcome) == (unreadable == frame)
+  }
+
+  prove every frame in endangered { marked.stake(frame) == before.stake(frame) }
+  prove after.retires_in_order(before, endangered, reported, unreadable)
+  prove every gone in outcome.retired { after.is_retired(gone) and not before.is_retired(gone) }
+  prove if after.frames.has_sound_spare() and not outcome.at_risk.is_empty() {
+    after.frame_of(outcome.at_risk[0]) is some(kept)
+      and endangered.has(kept)
+      and not after.is_retired(kept)
+      and before.stake(kept) is not :nothing
+  }
+}
+
 proof fn rescue_steps_add_up(a: Layer, b: Layer, c: Layer, frame: Frame) {
   require b.keeps_owners_and_copies(a), c.keeps_owners_and_copies(b)
   require b.frames.has_same_health(a.frames), c.frames.has_same_health(b.frames)
