@@ -1,5 +1,5 @@
 // The page table, which says where each page is and who owns it. A page's place only changes
-// through `set_place`, which keeps the side tables in step with it.
+// through `change_place`, which keeps the side tables in step with it.
 
 import bitset { BitSet }
 import ./geometry { Frame }
@@ -44,31 +44,27 @@ pub inline fn PageTable.owners(self, page: Page) -> edit Owners {
   @entries[Int(page)].owners
 }
 
-// `at_risk` is the faulty frames that hold pages, so give the page its new frame first.
-pub inline fn PageTable.set_place(edit self, page: Page, place: Place, at_risk: BitSet) {
-  proved require Int(page) < @entries.size
+// The caller says where the page was, so that the tests that can't apply are compiled away. This
+// doesn't know which frames are faulty, so if it takes away the clean copy of a page that's at
+// risk, call `note_at_risk` next.
+pub inline fn PageTable.change_place(edit self, page: Page, from: Place, to: Place) {
+  proved require Int(page) < @entries.size and @entries[Int(page)].place == from
 
-  match @entries[Int(page)].place {
-    :in_frame(frame, none) => @urgent.remove(Int(frame))
-    :waiting(_) => @waiting_count -= 1
-    :in_frame(_, some(_)) | :unmapped | :lost => {}
-  }
+  @entries[Int(page)].place = to
+  if from is :in_frame(frame, none) { @urgent.remove(Int(frame)) }
+  if from is :waiting(_) { @waiting_count -= 1 }
+  if to is :waiting(_) { @waiting_count += 1 }
 
   // A page has its own copy in the store from when that's first its clean copy until it's unmapped.
-  match place {
-    :in_frame(frame, none) => if at_risk.has(Int(frame)) { @urgent.add(Int(frame)) }
-    :in_frame(_, some(:stored)) => @stored.add(Int(page))
-    :waiting(_) => @waiting_count += 1
-    :unmapped => @stored.remove(Int(page))
-    :in_frame(_, some(:zeros)) | :lost => {}
+  if to is :in_frame(_, some(:stored)) and from is not :in_frame(_, some(:stored)) {
+    @stored.add(Int(page))
   }
 
-  @entries[Int(page)].place = place
+  if to is :unmapped { @stored.remove(Int(page)) }
 }
 
-// Notes that a page's frame has turned out to be faulty, which is the one change that the side
-// tables can't see in `set_place`.
-pub inline fn PageTable.note_faulty_frame(edit self, page: Page) {
+// Notes that a page is in a faulty frame, which makes that frame urgent if it has the only copy.
+pub inline fn PageTable.note_at_risk(edit self, page: Page) {
   proved require Int(page) < @entries.size
 
   if @entries[Int(page)].place is :in_frame(frame, none) { @urgent.add(Int(frame)) }

@@ -52,7 +52,7 @@ fn Layer.vacate(edit self, frame: Frame, edit done: Actions) {
 
     :in_frame(_, clean_copy) = @pages.place(page) else never
     @frames.take_sound_spare(page)
-    @pages.set_place(page, :in_frame(to, clean_copy), @frames.at_risk)
+    @pages.change_place(page, from: :in_frame(frame, clean_copy), to: :in_frame(to, clean_copy))
     if @frames.budget_left() == 0 { @frames.release(frame) }
     done.moved.push(Move { page, from: frame, to })
   }
@@ -87,13 +87,13 @@ fn Layer.write_off(edit self, frame: Frame, edit done: Actions) {
 
   page = holder else return
   :in_frame(_, some(source)) = @pages.place(page) else {
-    @pages.set_place(page, :lost, @frames.at_risk)
+    @pages.change_place(page, from: :in_frame(frame, none), to: :lost)
     done.lost.push(Loss { page, owners: @pages.owners(page).list() })
     return
   }
 
-  @pages.set_place(page, :waiting(source), @frames.at_risk)
-  to = @load(page, source) catch _ {
+  @pages.change_place(page, from: :in_frame(frame, source), to: :waiting(source))
+  to = @load(page, source, from: :waiting(source)) catch _ {
     done.waiting.push(page)
     return
   }
