@@ -308,5 +308,5 @@ On one core of a busy x86-64 machine, it takes about:
 | A rescue of 64 steps, apart from copying | 0.05 ms |
 | A rescue that can do nothing | 10 ns |
 
-bench/damage.stet times the simulated memory, where a call only pays for the damage in the frames that it
+checks/speed.stet times the simulated memory, where a call only pays for the damage in the frames that it
 uses. Scrubbing all of 1 GiB takes about 10 ms, with one bad cell or with 500.

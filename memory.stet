@@ -13,8 +13,11 @@ pub type Severity = corrected | uncorrectable
 // started.
 pub data Report { address: Int, severity: Severity, at: Duration }
 
-// The frames, and a store, such as a disk, that has a place for a copy of each page. An operation
-// may change only the frame or the place that it fills, even if it fails.
+// The frames, and a store that has a place for a copy of each page. An operation may change only
+// the frame or the place that it fills, even if it fails.
+//
+// No operation can wait, so the store has to answer at once, as a second bank of memory would. A
+// provider that waits for a disk, as with `io.read` or `io.save`, doesn't compile.
 pub port Memory {
   // Fills a frame with zeros.
   clear(frame: Frame)

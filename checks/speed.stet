@@ -1,5 +1,6 @@
 // Checks that damage in frames that a call doesn't use doesn't slow the simulated memory. It exits
-// with 1 if it does.
+// with 1 if it does, which fails test/speed.sh.
+
 import ../contents { Contents }
 import ../geometry { Cell, Column, Frame, Geometry, Row, Shape }
 import ../machine { Machine }
@@ -88,6 +89,8 @@ fn damaged_elsewhere(kind: Damage, count: Int) -> Dram {
 
 // Estimates the time for 200,000 calls from those that fit in 5 ms, so that slow ones end too.
 fn time_calls(take dram: Dram, call: Call) -> Duration {
+  // retire.stet claims that a program only calls the Memory port through Contents, so a direct call
+  // doesn't compile here. Contents adds nothing to the time, since its notes are only for proofs.
   var contents = Contents()
   _ = with Memory = edit dram { contents.save(0, 0) }
   start = Clock.monotonic()
