@@ -23,23 +23,19 @@
     that frame.
 
 ## Other rules that a user would notice
-- A cell is one 8-byte word. Errors in different bytes of it are repeats of one cell.
 - Uncorrectable errors count as evidence of a failing line, as corrected ones do, and so do the errors
   that a rescue's copying turns up.
 - A condemned line's cells keep their places in the history, until newer cells push them out.
 - Reports may come out of order. A cell is remembered by the time on its last report, even if an
   earlier one had a later time. It counts toward a new report if that time is within the window,
   either way. So a late report can delay a diagnosis, or join errors that are two windows apart.
-- An unreadable frame counts against the budget, but is retired even when the budget is spent. If
-  every free frame is on a dead column, one `Machine.read` of a clean page retires them all.
+- If every free frame is on a dead column, one `Machine.read` of a clean page retires them all.
 - One failing line may spend the whole budget. If its pages have no sound frame to go to, the report
   spends it on the line's free frames, where a rescue would keep it.
 - Of the free frames on a failing line, the one that was reported is the first to be retired.
 - A page at risk is only moved by a rescue or a new diagnosis, and not because a frame is freed or the
   budget is raised.
 - A raise that's both a bad number and too much for the available frames is refused as a bad number.
-- A page that hasn't been written since it was mapped or restarted has a clean copy, which is what it
-  started from.
 - A touch of a waiting page fails with `out_of_memory` or `load_failed` until the reload works. No other
   page is evicted to make room, and the owners of a page that waits aren't listed as harmed.
 - If `Machine.save` finds damage, it saves the reloaded page or faults as a read would. `Layer.save`

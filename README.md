@@ -1,12 +1,54 @@
 # retire
-A memory layer for computers that can't be restarted for every memory fault. It decodes each error
-report into a bank, row and column, works out whether one cell or a whole line is failing, and moves
-the endangered pages within a retirement budget. After an uncorrectable error, a page is reloaded if
-it has a clean copy, and otherwise each of its owners faults on touching it. An owner can restart a
-lost page, and pages that a short budget leaves in faulty frames can be listed, and rescued later.
+This package is a memory layer for computers that can't be restarted for every memory fault. It takes
+the memory's error reports, and works out whether one cell or a whole row or column is failing. It then
+moves the endangered data elsewhere, and stops using the failing memory. If data is destroyed, only the
+tasks that own it are harmed. A simulated memory comes with it, so you can try it without any hardware.
+
+## How it works
+A memory is made of *banks*, and each bank is a grid of rows and columns. A *cell* is one 8-byte word of
+that grid, and a *line* is a row or a column. When a read finds an error, the memory sends a *report*.
+The error is *corrected* if the memory could still give the right data, and *uncorrectable* otherwise.
+
+Tasks keep their data in numbered *pages*, which are 4 KiB by default, and several tasks can own one
+page. The layer keeps each page in a *frame*, which is a page's worth of physical memory. It can move a
+page to another frame without the owners noticing.
+
+**It finds faults.** The layer keeps a *history* of the 64 cells that erred most recently. By default, a
+cell is *bad* after two errors within a day. A line is *condemned* as failing after errors in three of
+its cells within a day. `Thresholds` changes those numbers, and the day is its *window*. A frame that has
+a bad cell or lies on a condemned line is *faulty*, and any other frame is *sound*.
+
+**It retires faulty frames.** The layer moves each one's page to a sound frame, and then *retires* the
+faulty frame, which means that it's never used again. The *budget* is how many frames it may retire. It
+holds back that many free frames, so that pages have somewhere to go even when the memory is full. If the
+budget is spent or no sound frame is free, a page stays in its faulty frame, and is *at risk*. A faulty
+frame that's free is only handed out when no sound one is.
+
+**It confines damage.** An uncorrectable error makes a frame *unreadable*. That frame is retired even if
+the budget is spent, and it counts against the budget. Its page can be rebuilt if it has a *clean copy*,
+which means that nobody has written to it since it was mapped, restarted or saved. That copy is either
+all zeros or is in the *store*, where tasks save their pages. Such a page is *reloaded* into another
+frame, or *waits* if no frame is free or the store is down. A page with no clean copy is *lost*. Its
+owners are *harmed*, and each of them gets the fault `:lost` on touching it. Moving a page reads all of
+it, so even a corrected error can turn up an unreadable frame.
 
 ## Using it
-Add it with `stet add PATH airport/retire`. A `Machine` is the layer on top of simulated memory:
+To watch a row fail, a page be reloaded and another be lost, run this in the package's folder:
+
+```sh
+stet run demo/main.stet
+```
+
+To use the package in a program of your own, run these commands, with the package's folder as PATH:
+
+```sh
+stet new baggage tool empty
+cd baggage
+stet add PATH airport/retire
+```
+
+Then put this in src/main.stet, and run `stet run src/main.stet`. A `Machine` is the layer on top of the
+simulated memory, which is its `dram`. This one has a failing row under a task's page.
 
 ```stet
 import airport/retire/geometry { Geometry, Row, Shape }
@@ -33,8 +75,6 @@ corrected error at bank 0, row 0, column 2: row 0 of bank 0 is failing
   retired frames: 0, 1
 page 7 still holds 42
 ```
-demo/main.stet also shows a reload and a lost page. Build it with
-`stet build demo/main.stet -o tmp/demo`, and run `tmp/demo`.
 
 ### Restarting a lost page
 A task that loses a page can go back to its last save, or to zeros, without giving up the page's number:
@@ -74,7 +114,7 @@ unmaps it, and an owner shares it again.
 
 ### Rescuing the pages that are left at risk
 Once the budget is spent, a report leaves pages in faulty frames. A rescue moves them, and needs only
-sound free frames to do it:
+sound free frames to do it. In this example, a *scrub* reads a whole frame to find its errors:
 
 ```stet
 import airport/retire/geometry { Geometry, Row, Shape }
@@ -113,34 +153,43 @@ If no sound frame is free for a page, the rescue stops and keeps its budget. Onc
 each step retires the lowest free faulty frame, while the budget lasts.
 
 ### The layer's calls
-For a memory of your own, provide the four operations of the `Memory` port (memory.stet), as
-bench/main.stet does, and use a `Layer` (retire.stet) directly:
+For a memory of your own, provide the four operations of the `Memory` port in memory.stet, as
+bench/main.stet does. Then make a `Layer(geometry, budget)`, from retire.stet, and call it directly.
 
-| Call | What it does |
-|-|-|
-| `Layer(geometry, budget)` | Makes a layer that may retire `budget` frames. It holds that many back as spares. |
-| `map(task, page)` | Gives a task a page of zeros, or with `:stored`, the store's copy of that page. |
-| `share`, `unmap`, `end_task` | Add and remove a page's owners. |
-| `touch(task, page, :read)` | Returns the page's frame, or fails with a `Fault`. Call it for every access, with `:write` for a write. |
-| `save(task, page)` | Stores the page, so that it has a clean copy until it's next written. |
-| `restart(task, page, source)` | Starts a lost page again from `:zeros` or the `:stored` copy, which is then its clean copy until it's next written. It uses up one available frame, as `map` does. It fails with the first that applies of `:not_owner`, `:not_lost` (as for a page that's waiting), `:out_of_memory` and `:load_failed`. |
-| `report(report)` | Acts on an error, and returns an `Outcome`. Hand over each report before your next call, or it may harm the frame's next page. |
-| `pages_at_risk()` | Lists each page whose frame has a bad cell or is on a condemned line, with its `frame`, its `owners` in order and `has_clean_copy`. Those with no clean copy come first, and each group is in order of frame. |
-| `rescue(limit)` | Takes up to `limit` steps, and returns a `Rescue`. It fails with `NegativeLimit` if that's below 0. |
-| `raise_budget(extra)` | Adds to the budget, and holds back what's then left of it. Frames retired past the old budget count against the new one. It fails with `:out_of_range` for a negative number or a budget above the number of frames, and with `:too_few_frames` if the budget left would grow by more than `available_frames()`. |
-
-An `Outcome` has the diagnosis, the frames `retired`, the pages `moved`, `reloaded`, `waiting`,
-`at_risk` and `lost`, and the tasks `harmed()`. A `Rescue` has the same lists and `harmed()`, but in
-place of `at_risk` it has `still_at_risk`, which counts those pages in the whole memory.
+**Tasks use their pages through these calls.**
+- `map(task, page)` gives a task a page of zeros. With `:stored`, it gives the store's copy of that page.
+  `available_frames()` says how many more pages can be mapped. It leaves out the frames that are held
+  back, and one for each page that waits.
+- `share` adds an owner to a page, and `unmap` removes one. `end_task` unmaps all of a task's pages.
+- `touch(task, page, :read)` returns the page's frame, or fails with a `Fault`. Call it for every access,
+  and pass `:write` for a write.
+- `save(task, page)` puts the page in the store, so that it has a clean copy.
+- `restart(task, page, source)` starts a lost page again from `:zeros` or its `:stored` copy. It uses up
+  one available frame, as `map` does. It fails with the first that applies of `:not_owner`, `:not_lost`,
+  `:out_of_memory` and `:load_failed`. A page that's waiting isn't lost.
 
 All tasks use one set of page numbers, and the store keeps a page's copy after it's unmapped. Any task
 may map any stored page, so guarding page numbers is your job.
 
-By default, two errors in one cell retire its frame, and errors in three different cells of a row or
-a column condemn that line, if they come within a day. `Thresholds` changes those. The history is a
-table of the 64 cells that erred most recently. Once a line is condemned, the errors in its cells no
-longer count toward any other line. NOTES.md has the finer rules.
+**Errors come in through `report(report)`.** Hand over each report before your next call, since it's
+about whichever page has the frame when it arrives. The call returns an `Outcome`, which has the
+diagnosis and the frames that were `retired`. It also lists the pages that were `moved`, `reloaded` or
+`lost`, and those that were left `waiting` or `at_risk`. Its `harmed()` names the tasks that lost pages.
 
+**These calls catch up after a short budget.**
+- `pages_at_risk()` lists each page that's in a faulty frame, with its `frame`, its `owners` in order
+  and `has_clean_copy`. Pages with no clean copy come first, and each group is in order of frame.
+- `rescue(limit)` takes up to `limit` steps, and fails with `NegativeLimit` if that's below 0. It returns
+  a `Rescue`, which has the same lists as an `Outcome`, and `harmed()`. In place of `at_risk` it has
+  `still_at_risk`, which counts those pages in the whole memory.
+- `raise_budget(extra)` adds to the budget, and holds back what's then left of it. Frames that were
+  retired past the old budget count against the new one. It fails with `:out_of_range` for a negative
+  number, or a budget above the number of frames. It fails with `:too_few_frames` if the budget left
+  would grow by more than `available_frames()`.
+
+NOTES.md has the finer rules.
+
+## Limits
 ### Where a diagnosis can be wrong
 Reports can't always show what has failed, and a diagnosis is never taken back.
 - **A healthy line can be condemned** by unrelated errors that happen to lie on it. Those may be flips,
@@ -152,10 +201,24 @@ Reports can't always show what has failed, and a diagnosis is never taken back.
 - **A fault can be missed** if its errors are more than the window apart, or if 64 other cells err
   between them.
 
-## What's proved
-These hold for every shape of memory, every setting and any order of calls to a `Layer`. A frame is
-*faulty* if the layer has found a bad cell in it or condemned a line through it, and *sound* otherwise.
+## What's proved, and what's only tested
+The layer's rules are proved for every shape of memory, every setting and any order of calls to a
+`Layer`. These matter most:
+- A retired frame is never handed out again.
+- Errors in one cell alone never condemn a line.
+- After an uncorrectable error, a page is lost just if it had no clean copy. Every owner of a lost page
+  faults on touching it, until that owner restarts it or gives it up.
+- A page's frame holds what the page was last mapped, restarted or written with, through any moves and
+  reloads.
+- Corrected errors never take the number of retired frames past the budget.
+- An outcome or a rescue names every page that it moved and every task that it harmed, and no others.
 
+The proofs assume that your `Memory` does what it should, and they don't say that a diagnosis is the true
+fault. `Machine` and the simulated memory, which the examples use, are only tested, and so is all of the
+text that's printed. `stet prove --thorough` checks the proofs, and `stet test --thorough --scripts` runs
+the tests. The rest of this section gives the details.
+
+### What's proved
 **Addresses**
 - `Geometry` accepts just the shapes whose numbers are powers of two within its limits.
 - Each word of the memory decodes to its own cell, in the layout that the `Shape` gives, and
@@ -243,8 +306,8 @@ These hold for every shape of memory, every setting and any order of calls to a 
 - Unless it finds a frame unreadable, it never retires past the budget, and never changes how many
   pages can be mapped.
 - It takes no more steps than its limit. If it takes fewer, then either a page is at risk and no sound
-  frame is free, or no page is at risk and the budget or the faulty frames have run out. It's refused
-  just if the limit is negative. With a limit of 0 or less, it changes nothing.
+  frame is free, or no page is at risk and either the budget is spent or every faulty frame is retired.
+  It's refused just if the limit is negative. With a limit of 0 or less, it changes nothing.
 - Its result lists just the frames that it retired, and just the pages that it put in new frames, left
   waiting or lost, each once. It names just the owners of the lost pages as harmed, and counts the
   pages still at risk.
@@ -260,13 +323,13 @@ overflows.
   else writes to the frames or the store, and that every uncorrectable error is reported.
 - They say that a diagnosis follows the thresholds, and not that it's the true fault.
 - They say that `:stored` gives a `map` or a `restart` whatever the store then holds, and not that this
-  is the page's last save. It may be what a failed save left behind.
+  is the page's last save.
 - They count the frames that are kept free for the budget and for waiting pages, and don't say that
   those are sound.
 - They're about the `Layer`, and don't cover `Machine` or the simulated memory.
 - They don't say that a call ends, how long it takes, or that the computer has room for the tables.
 
-## What's only tested
+### What's only tested
 - `Machine` and the simulated memory, and so that a task's `read` gives the word that it wrote. Four
   tasks take random turns with every call while cells, rows, columns and the store fail, in memories
   of 1 to 64 frames with random thresholds, budgets and numbers of pages.
@@ -285,7 +348,7 @@ overflows.
 - That `Geometry` lists a line's frames once and in order, and which fault it names in a bad shape.
 - The order of the lists in an outcome or a rescue, their text, and the order of a page's owners.
 
-## What's checked at run time
+### What's checked at run time
 - An address or a frame that you give to `Geometry.frame_of`, `start_of` or the simulated memory has
   to be in the memory, and an offset that you give to `Machine` has to be in the page. Otherwise the
   call panics.
@@ -310,3 +373,12 @@ On one core of a busy x86-64 machine, it takes about:
 
 checks/speed.stet times the simulated memory, where a call only pays for the damage in the frames that it
 uses. Scrubbing all of 1 GiB takes about 10 ms, with one bad cell or with 500.
+
+## Where things are
+- retire.stet has the `Layer`, and its first comment lists the files that are its parts. Each term that
+  its claims use is defined in terms.stet.
+- The layer keeps its state in pages.stet, frames.stet, owners.stet and history.stet, and decodes
+  addresses in geometry.stet. It reaches the memory through contents.stet.
+- machine.stet puts the layer on top of the memory in simulated.stet.
+- Each .tests file is named for what it tests. They share helpers.tests, and the plain models in
+  model.tests. runs.tests holds the whole machine to one of those models in random runs.
