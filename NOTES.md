@@ -29,9 +29,6 @@
 - Reports may come out of order. A cell is remembered by the time on its last report, even if an
   earlier one had a later time. It counts toward a new report if that time is within the window,
   either way. So a late report can delay a diagnosis, or join errors that are two windows apart.
-- If every free frame is on a dead column, one `Machine.read` of a clean page retires them all.
-- One failing line may spend the whole budget. If its pages have no sound frame to go to, the report
-  spends it on the line's free frames, where a rescue would keep it.
 - Of the free frames on a failing line, the one that was reported is the first to be retired.
 - A page at risk is only moved by a rescue or a new diagnosis, and not because a frame is freed or the
   budget is raised.
@@ -41,13 +38,8 @@
 - If `Machine.save` finds damage, it saves the reloaded page or faults as a read would. `Layer.save`
   fails with `save_failed`, and can be tried again once the error has been reported.
 - A lost page can't be shared or saved. Its number can be mapped again once every owner has unmapped it.
-- An owner that's cut off can't save the page, and its own restart is refused as `not_lost`, since that
-  would wipe a page in use. It's still an owner, so it's named as harmed if an error loses the page again.
-  If only such owners are left, the page's frame is freed and the page is lost again. Either way, any
-  owner may then restart it.
-- A `Memory` may spoil a page's earlier copy in a save that fails. The layer never reloads from that
-  copy, but a later `map` or `restart` with `:stored` gets whatever the store supplies.
-- A `Machine` keeps every outcome until `take_outcomes` is called.
+- An owner that's cut off can't save the page, but is still listed among its owners. If only such owners
+  are left, the page's frame is freed and the page is lost again, so any of them may restart it.
 - A `Machine` hands over the memory's queue of reports before it maps, restarts, reads, writes, saves or
   rescues, even if it then refuses the call, but `machine.layer`'s own calls don't. A scrub reads its
   frame first, and then hands over the queue.
@@ -57,5 +49,3 @@
   - What the reports before and after a rescue did is in `take_outcomes()`, and not in the rescue's lists.
     Pages that the later ones put at risk are counted, but are left for the next rescue, even if this one
     stopped short of its limit.
-- A line isn't avoided until its report condemns it. So an earlier report can move a page into a dead
-  line's frame that has had no report of its own, and the page is lost when that frame is read.

@@ -190,16 +190,53 @@ diagnosis and the frames that were `retired`. It also lists the pages that were 
 NOTES.md has the finer rules.
 
 ## Limits
+In this section, a *dead* row or column is one that gives uncorrectable errors.
+
 ### Where a diagnosis can be wrong
 Reports can't always show what has failed, and a diagnosis is never taken back.
 - **A healthy line can be condemned** by unrelated errors that happen to lie on it. Those may be flips,
-  bad cells, even in retired frames, or cells of failing lines that aren't condemned yet. If three rows
-  fail together, and each is first read at column 0, that column is condemned.
+  bad cells, or cells of failing lines that aren't condemned yet. If three rows fail together, and each
+  is first read at column 0, that column is condemned. Errors in retired frames count too, so don't
+  scrub those, or their old damage is reported as new.
 - **The wrong line can be condemned** if one error completes both a row and a column, since the row wins.
 - **A failing line or cell can be found late, or never,** where it meets a condemned line. Errors in that
-  line's cells don't count, and nor do later errors anywhere in its frames.
+  line's cells don't count, and nor do later errors anywhere in its frames. So a rescue from condemned
+  rows can go on moving pages onto a dead column that crosses them.
 - **A fault can be missed** if its errors are more than the window apart, or if 64 other cells err
-  between them.
+  between them. So scrubbing each frame in turn finds 64 bad cells, but none of 65.
+
+### Where a page can still be lost
+- **A frame isn't tested before a page goes there.** If it has damage that nobody has read, the page's
+  only copy can be moved onto it.
+- **A line isn't avoided until a report condemns it.** An earlier report in a machine's queue can move a
+  page onto it. So can a rescue, since the reports from its copying are only handed over afterward. A
+  larger limit can therefore lose more pages than several small rescues would.
+- **A restart may use a faulty frame,** if no sound one is free, and gives no warning. On a dead row, the
+  page is then lost again once it's written and read.
+- **A failed save can spoil the page's earlier copy,** if your `Memory` writes part of it. The layer never
+  reloads from that copy, but a `map` or a `restart` with `:stored` gets it. The simulated memory never
+  spoils one.
+- **An owner that's cut off can't recover by itself.** Its restart is refused as `:not_lost`, since that
+  would wipe a page in use. If an error loses the page again, that owner is named as harmed again, and
+  may restart it, which cuts off the task that was using it.
+
+### Where frames can run out
+- **One failing line can spend the whole budget, and move no page.** If its pages have no sound frame to
+  go to, the report retires the line's free frames, where a rescue would keep the budget. A clean page
+  that's damaged later may then have no frame to be reloaded in.
+- **The frames that are held back may all be faulty,** since a `map` or a `restart` may take the last
+  sound one. A rescue then has nowhere to move a page.
+- **One read can retire the whole memory.** If every free frame is on a dead column, a `Machine.read` of a
+  clean page reloads it into each of them in turn.
+
+### What it costs
+- **A `Memory` can't wait,** so its store can't be a disk that's used through `io.read` and `io.save`.
+- **The page table takes 40 bytes for each page number,** mapped or not. So the largest `page_count` that
+  `Layer` allows, which is 2^32, would need 160 GiB.
+- **Each `end_task` searches that whole table,** so ending thousands of tasks on 8 GiB takes many seconds.
+- **Each rescue starts its search again,** so many small ones are slow on a large memory. On 64 GiB, moving
+  472,000 pages takes about a second with a limit of 64, and a minute with a limit of 1.
+- **A `Machine` keeps every outcome until you call `take_outcomes`.** Ten million of them hold 1.7 GB.
 
 ## What's proved, and what's only tested
 The layer's rules are proved for every shape of memory, every setting and any order of calls to a
