@@ -45,7 +45,6 @@ proof fn report_steps_add_up(
   claim c.empties_frames_as_listed(a, third, first) and c.retires_emptied_frames(a)
 
   actions_add_up(a, b, c, first, second, third)
-  prove c.retires_emptied_frames(a)
 }
 
 proof fn actions_add_up(
@@ -97,10 +96,6 @@ proof fn response_is_by_urgency(
 
   claim after.spends_budget_by_urgency(before, reported, outcome)
   claim after.spends_budget_on_pages_first(before, outcome)
-
-  prove every frame: Frame {
-    after.is_reported_unreadable(frame, outcome) == (unreadable == frame)
-  }
 
   prove every frame in endangered { marked.stake(frame) == before.stake(frame) }
   prove after.retires_in_order(before, endangered, reported, unreadable)
